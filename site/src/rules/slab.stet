@@ -4,11 +4,11 @@ import ./grid { Dot, Segment, Shift }
 // The whole numbers from low to high, with both ends.
 pub data Span { low: Int, high: Int }
 
-fn Span.only(n: Int) -> Span { Span { low: n, high: n } }
+pub fn Span.only(n: Int) -> Span { Span { low: n, high: n } }
 
-fn Span.has(self, n: Int) -> Bool { @low <= n <= @high }
+pub fn Span.has(self, n: Int) -> Bool { @low <= n <= @high }
 
-fn Span.including(self, n: Int) -> Span { Span { low: min(@low, n), high: max(@high, n) } }
+pub fn Span.including(self, n: Int) -> Span { Span { low: min(@low, n), high: max(@high, n) } }
 
 fn Span.is_apart_from(self, other: Span) -> Bool { @high < other.low or other.high < @low }
 

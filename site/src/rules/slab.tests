@@ -1,4 +1,4 @@
-import ./grid { line_through, segments_along }
+import ./samples { along }
 
 // The first slab throws its twins under the second.
 fn twins_along(corners: [(Int, Int)]) -> List<Segment> {
@@ -9,8 +9,6 @@ fn twins_along(corners: [(Int, Int)]) -> List<Segment> {
   if not are_apart(slabs) { panic("the slabs overlap") }
   twins_of(along(corners), slabs)
 }
-
-fn along(corners: [(Int, Int)]) -> List<Segment> { segments_along(line_through(corners)) }
 
 test "a twin that lands under another slab isn't doubled again" {
   expect twins_along([(0, 0), (2, 2)]) == along([(3, 1), (5, 3)])
