@@ -11,7 +11,17 @@ fn Sheet.including(self, dot: Dot) -> Sheet {
   Sheet { x: @x.including(dot.x), y: @y.including(dot.y) }
 }
 
-// The page has a margin of one dot round the figure, and room for every slab and every twin.
+// Adds dots to both ends of the shorter way.
+fn Sheet.squared(self) -> Sheet {
+  extra = (@x.high - @x.low) - (@y.high - @y.low)
+  Sheet { x: widened(@x, max(-extra, 0)), y: widened(@y, max(extra, 0)) }
+}
+
+fn widened(span: Span, extra: Int) -> Span {
+  Span { low: span.low - extra / 2, high: span.high + (extra + 1) / 2 }
+}
+
+// The page is a square, with a margin round the figure, and room for every slab and every twin.
 fn sheet_for(figure: Set<Segment>, slabs: [Slab]) -> Sheet {
   var sheet = Sheet { x: Span.only(0), y: Span.only(0) }
   for segment in figure {
@@ -26,7 +36,7 @@ fn sheet_for(figure: Set<Segment>, slabs: [Slab]) -> Sheet {
     sheet = sheet.including(last).including(last.moved(slab.shift))
   }
 
-  sheet
+  sheet.squared()
 }
 
 pub fn Sheet.has_twins_of(self, slab: Slab) -> Bool {

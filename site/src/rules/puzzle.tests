@@ -24,11 +24,11 @@ test "a twin may fall on ink" {
   expect square().look_at(along([(0, 0), (2, 0), (2, 2), (0, 2), (0, 0)])).is_solved()
 }
 
-test "the page has a margin, and grows to hold a far twin" {
+test "the page is a square with a margin, and grows to hold a far twin" {
   far = Slab.over([Dot(0, 0), Dot(0, 2)], Shift(7, -4))
   expect square().sheet == Sheet { x: Span { low: -1, high: 3 }, y: Span { low: -1, high: 3 } }
   expect Puzzle.of(square().figure, [far], 6)?.sheet
-    == Sheet { x: Span { low: -1, high: 7 }, y: Span { low: -4, high: 3 } }
+    == Sheet { x: Span { low: -1, high: 7 }, y: Span { low: -4, high: 4 } }
 }
 
 test "slabs that share a dot are refused" {

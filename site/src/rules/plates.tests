@@ -1,0 +1,16 @@
+import ./solver { shortest_answer }
+import ./stroke { Stroke }
+
+expect Set.of(all.map(plate => plate.id)).size == all.size
+
+test "every plate can be solved, and only with its last drop of ink" {
+  puzzle = all[each(0..all.size)].puzzle
+  answer = shortest_answer(puzzle) else panic("there's no answer")
+  stroke = Stroke.through(puzzle, answer) else panic("the answer can't be drawn")
+  expect stroke.is_solved() and stroke.ink_left() == 0
+}
+
+test "no plate has ink for more than two thirds of its figure" {
+  puzzle = all[each(0..all.size)].puzzle
+  expect puzzle.ink * 3 <= puzzle.figure.size * 2
+}
