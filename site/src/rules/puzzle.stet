@@ -7,6 +7,15 @@ pub data Sheet { x: Span, y: Span }
 
 pub fn Sheet.has(self, dot: Dot) -> Bool { @x.has(dot.x) and @y.has(dot.y) }
 
+pub fn Sheet.dots(self) -> List<Dot> {
+  var dots = List<Dot>()
+  for y in @y.low..=@y.high {
+    for x in @x.low..=@x.high { dots.push(Dot(x, y)) }
+  }
+
+  dots
+}
+
 fn Sheet.including(self, dot: Dot) -> Sheet {
   Sheet { x: @x.including(dot.x), y: @y.including(dot.y) }
 }

@@ -1,0 +1,9 @@
+header { display: flex; align-items: center; justify-content: space-between; gap: 0.5rem; padding: 1rem 2rem }
+
+/* The name has a twin of its own. */
+.wordmark { font: italic 1.5rem var(--font-heading); text-shadow: 0.2em 0.24em 0 #6cc8e03d; white-space: nowrap }
+
+@media (max-width: 44rem) {
+  header { padding: 0.6rem 0.5rem 0.6rem 1rem }
+  .wordmark { font-size: 1.1rem }
+}

@@ -1,0 +1,11 @@
+.paper {
+  border-radius: 6px;
+  background: var(--paper-lit);
+  box-shadow: 3px 3px 0 #cdbf9f, 6px 6px 0 #968a70, 0 24px 60px #000a;
+}
+
+svg { display: block; width: 100%; overflow: visible }
+
+/* It's painted after the slabs to keep it sharp, and blended so that it seems to be under them. */
+.figure { mix-blend-mode: multiply }
+.dots { stroke: #6c5d43; stroke-width: 3.4; opacity: 0.7 }

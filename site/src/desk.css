@@ -1,0 +1,39 @@
+.desk {
+  display: grid;
+  grid-template: "page title" auto "page notes" 1fr / minmax(0, max(100dvh - 7.5rem, 20rem)) 22rem;
+  justify-content: center;
+  gap: 1.5rem 3rem;
+  padding: 0.5rem 2rem 2rem;
+}
+
+hgroup { grid-area: title; display: grid; gap: 0.5rem }
+h1 { font-size: 2.3rem; font-weight: 400; line-height: 1.1 }
+.story { font: 1.1rem/1.5 var(--font-heading); color: var(--soft) }
+
+.page { grid-area: page }
+.notes { grid-area: notes; display: flex; flex-direction: column; gap: 1.4rem }
+
+.slabs { display: flex; flex-wrap: wrap; gap: 0.4rem; margin: 0.5rem 0 0; padding: 0; list-style: none }
+
+.slabs li {
+  display: flex;
+  align-items: center;
+  gap: 0.35rem;
+  padding: 0.25rem 0.9rem;
+  color: var(--tint);
+  background: color-mix(in srgb, var(--tint) 16%, transparent);
+  clip-path: polygon(0.5rem 0, 100% 0, calc(100% - 0.5rem) 100%, 0 100%);
+}
+
+@media (max-width: 44rem), (max-aspect-ratio: 1) {
+  .desk {
+    grid-template: "title" "page" "notes" / minmax(0, max(60dvh, 22rem));
+    gap: 1rem;
+    padding: 0 1rem 2rem;
+  }
+
+  hgroup { gap: 0.25rem }
+  h1 { font-size: 1.6rem }
+  .story { font-size: 1rem; line-height: 1.35 }
+  .notes { gap: 0.9rem }
+}
