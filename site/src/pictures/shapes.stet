@@ -14,6 +14,12 @@ pub fn Point.new(x: F64, y: F64) -> Point { Point { x, y } }
 
 pub fn Point.at(dot: Dot) -> Point { Point(F64(dot.x * pitch), F64(dot.y * pitch)) }
 
+pub fn Point.distance_to(self, other: Point) -> F64 { (other.x - @x).hypot(other.y - @y) }
+
+pub fn Point.toward(self, other: Point, fraction: F64) -> Point {
+  Point(@x + (other.x - @x) * fraction, @y + (other.y - @y) * fraction)
+}
+
 pub fn Point.text(self) -> Text { "{@x.to_fixed(1)} {@y.to_fixed(1)}" }
 
 // The part of the plane that a picture shows.
@@ -29,6 +35,11 @@ pub fn Frame.around(sheet: Sheet) -> Frame {
 }
 
 pub fn Frame.view_box(self) -> Text { "{@left} {@top} {@width} {@height}" }
+
+// The point that's these fractions of the way across and down the frame.
+pub fn Frame.point(self, across: F64, down: F64) -> Point {
+  Point(F64(@left) + across * F64(@width), F64(@top) + down * F64(@height))
+}
 
 pub fn path_through(dots: [Dot]) -> Text {
   if dots.is_empty() { return "" }

@@ -1,0 +1,63 @@
+import ./grid { line_through }
+import ./samples { drawn }
+
+data Outcome { dots: List<Dot>, refusal: Refusal? }
+
+fn ends(corners: [(Int, Int)], refusal: Refusal? = none) -> Outcome {
+  Outcome { dots: line_through(corners), refusal }
+}
+
+fn pressed(take stroke: Stroke, x: Int, y: Int) -> Outcome {
+  refusal = press(edit stroke, Dot(x, y))
+  Outcome { dots: stroke.dots, refusal }
+}
+
+fn dragged(take stroke: Stroke, x: Int, y: Int) -> Outcome {
+  refusal = drag(edit stroke, Dot(x, y))
+  Outcome { dots: stroke.dots, refusal }
+}
+
+test "a press moves the pen until something is drawn" {
+  expect pressed(drawn([]), 1, 1) == ends([(1, 1)])
+  expect pressed(drawn([(0, 0)]), 2, 0) == ends([(2, 0)])
+  expect pressed(drawn([(0, 0)]), 9, 0) == ends([(0, 0)], refusal: :off_the_page)
+}
+
+test "a press draws along the figure for as long as the ink lasts" {
+  expect pressed(drawn([(0, 0), (2, 0)]), 2, 2) == ends([(0, 0), (2, 0), (2, 2)])
+  expect pressed(drawn([(0, 0), (2, 0)], ink: 3), 2, 2)
+    == ends([(0, 0), (2, 0), (2, 1)], refusal: :out_of_ink)
+}
+
+test "a press may step off the figure, but can't start a second stroke" {
+  expect pressed(drawn([(0, 0), (2, 0)]), 1, 1) == ends([(0, 0), (2, 0), (1, 1)])
+  expect pressed(drawn([(0, 0), (2, 0)]), 0, 2) == ends([(0, 0), (2, 0)], refusal: :too_far)
+}
+
+test "a press on the stroke takes up either end, or cuts it back" {
+  expect pressed(drawn([(0, 0), (2, 0)]), 2, 0) == ends([(0, 0), (2, 0)])
+  expect pressed(drawn([(0, 0), (2, 0)]), 0, 0) == ends([(2, 0), (0, 0)])
+  expect pressed(drawn([(0, 0), (2, 0)]), 1, 0) == ends([(0, 0), (1, 0)])
+}
+
+test "a press on the start closes a loop of the figure" {
+  expect pressed(drawn([(0, 0), (2, 0), (2, 2), (0, 2)], ink: 8), 0, 0)
+    == ends([(0, 0), (2, 0), (2, 2), (0, 2), (0, 0)])
+}
+
+test "two taps are joined only along the figure" {
+  var along = drawn([(2, 0)]), across = drawn([(2, 2)])
+  join_taps(edit along, drawn([(0, 0)]))
+  join_taps(edit across, drawn([(0, 0)]))
+  expect along.dots == line_through([(0, 0), (2, 0)]) and across.dots == [Dot(2, 2)]
+}
+
+test "dragging back rubs out, even if it skips a dot" {
+  expect dragged(drawn([(0, 0), (2, 0), (2, 2)]), 2, 1) == ends([(0, 0), (2, 0), (2, 1)])
+  expect dragged(drawn([(0, 0), (2, 0), (2, 1)]), 1, 0) == ends([(0, 0), (1, 0)])
+}
+
+test "a drag makes a stray only beside the nib" {
+  expect dragged(drawn([(0, 0)]), 1, 1) == ends([(0, 0), (1, 1)])
+  expect dragged(drawn([(0, 0)]), 2, 2) == ends([(0, 0)])
+}
