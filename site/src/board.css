@@ -1,10 +1,16 @@
 .paper {
+  --line-width: 7.5px;
   border-radius: 6px;
   background: var(--paper-lit);
   box-shadow: 3px 3px 0 #cdbf9f, 6px 6px 0 #968a70, 0 24px 60px #000a;
 }
 
-svg { display: block; width: 100%; overflow: visible }
+svg { display: block; width: 100%; overflow: visible; cursor: crosshair; touch-action: none; user-select: none }
+svg > :global(*) { pointer-events: none }
+
+/* Once the figure is whole, the ink swells to fill it, and the twins can't be told from the stroke. */
+.solved { --line-width: 13px; --twin-ink: var(--ink) }
+.solved svg { cursor: default; touch-action: auto }
 
 /* It's painted after the slabs to keep it sharp, and blended so that it seems to be under them. */
 .figure { mix-blend-mode: multiply }

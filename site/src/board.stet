@@ -1,18 +1,29 @@
 // The page that's drawn on.
+import ./game { play }
 import ./pictures/crystal { Crystal, CrystalFills }
+import ./pictures/ink
 import ./pictures/lettering { Lettering }
-import ./pictures/shapes { Frame, spots }
+import ./pictures/shapes { Frame, Point, spots }
 import ./rules/plates { Plate }
 
-pub view Board(plate: Plate) {
+pub view Board(plate: Plate, game: play) {
   live frame = Frame.around(plate.puzzle.sheet)
 
-  <div class="paper">
+  fn point_of(event: PointerEvent) -> Point {
+    @frame.point(event.x / event.width, event.y / event.height)
+  }
+
+  <div class="paper" class.solved={game.is_solved}>
     <svg
       id="board"
       viewBox={@frame.view_box()}
       role="img"
       aria-label="A dotted page, with the monogram {plate.monogram.spelling()}"
+      on.pointerdown={if event.button == 0 { game.press(event.id, point_of(event)) }}
+      on.pointermove={game.move(event.id, point_of(event))}
+      on.pointerup={game.release(event.id)}
+      on.pointercancel={game.release(event.id)}
+      on.pointerleave={game.leave()}
     >
       <CrystalFills/>
       <g>
@@ -22,6 +33,18 @@ pub view Board(plate: Plate) {
       </g>
       <g class="figure"><Lettering monogram={plate.monogram}/></g>
       <path class="dots" d={spots(plate.puzzle.sheet.dots())}/>
+      <g class="twins"><ink.Twins stroke={game.stroke} sight={game.sight}/></g>
+      <g class="line"><ink.Line dots={game.stroke.dots}/></g>
+      <ink.Strays sight={game.sight}/>
+      if not game.is_solved { <Pen game={game}/> }
     </svg>
   </div>
+}
+
+view Pen(game: play) {
+  live watched = if game.aim is none { game.stroke.nib() } else { game.aim }
+
+  if @watched is some(dot) { <ink.Ray from={dot} slabs={game.stroke.puzzle.slabs}/> }
+  if game.aim is some(dot) { <ink.Aim at={dot}/> }
+  if game.stroke.nib() is some(dot) { <ink.Nib at={dot}/> }
 }

@@ -13,6 +13,22 @@ h1 { font-size: 2.3rem; font-weight: 400; line-height: 1.1 }
 .page { grid-area: page }
 .notes { grid-area: notes; display: flex; flex-direction: column; gap: 1.4rem }
 
+.gauges { display: grid; gap: 1rem }
+.gauge { display: grid; grid-template-columns: 1fr auto; align-items: baseline; gap: 0.3rem }
+.reading { color: var(--soft); font-variant-numeric: tabular-nums }
+.reading b { font: 1.4rem/1 var(--font-heading); color: var(--cream) }
+.marks { grid-column: 1 / -1; display: flex; gap: 2px; height: 0.8rem; transform: skewX(-15deg) }
+.marks span { flex: 1; background: #ffffff1f; transition: background 0.2s }
+.of-drops .full { background: var(--cream) }
+.of-steps .full { background: var(--gold) }
+
+/* It keeps room for two lines, so that the buttons below it stay put. */
+.remark { min-height: 2.8em; font: italic 1.1rem/1.4 var(--font-heading); color: var(--gold) }
+.remark.amiss { color: #ff9d8f }
+
+.buttons { display: flex; flex-wrap: wrap; gap: 0.5rem }
+.buttons > * { flex: auto; min-height: 2.8rem }
+
 .slabs { display: flex; flex-wrap: wrap; gap: 0.4rem; margin: 0.5rem 0 0; padding: 0; list-style: none }
 
 .slabs li {
@@ -35,5 +51,8 @@ h1 { font-size: 2.3rem; font-weight: 400; line-height: 1.1 }
   hgroup { gap: 0.25rem }
   h1 { font-size: 1.6rem }
   .story { font-size: 1rem; line-height: 1.35 }
-  .notes { gap: 0.9rem }
+  .notes { gap: 0.7rem }
+  .gauges { grid-template-columns: 1fr 1fr }
+  .marks { gap: 1px; height: 0.5rem }
+  .remark { font-size: 1rem }
 }

@@ -1,21 +1,66 @@
 // One plate being played: its page, and the notes and buttons beside it.
+import icons { Icon }
 import ./board { Board }
+import ./game { play }
 import ./pictures/crystal { ShiftArrow }
 import ./rules/plates { Plate }
 import ./rules/slab { Slab }
 import ./words
 
 pub view Desk(plate: Plate) {
+  live game = play(plate.puzzle)
+
   <main class="desk">
     <hgroup>
       <h1>{plate.title}</h1>
       <p class="story">{plate.story}</p>
     </hgroup>
-    <div class="page"><Board plate={plate}/></div>
+    <div class="page"><Board plate={plate} game={@game}/></div>
     <section class="notes" aria-label="Progress">
+      <Gauges game={@game}/>
       <SlabList slabs={plate.puzzle.slabs}/>
+      <p class="remark" class.amiss={not @game.sight.strays.is_empty()} role="status">
+        {words.remark(@game.stroke, @game.refusal)}
+      </p>
+      <div class="buttons"><Tools game={@game}/></div>
     </section>
   </main>
+}
+
+view Tools(game: play) {
+  <button disabled={not game.can_undo} on.click={game.take_back()}>
+    <Icon name={icons.undo_2}/>"Undo"
+  </button>
+  <button disabled={game.stroke.dots.is_empty()} on.click={game.start_over()}>
+    <Icon name={icons.eraser}/>"Start over"
+  </button>
+}
+
+// Both gauges have the same scale, which shows how short of ink the player is.
+view Gauges(game: play) {
+  live ink = game.stroke.puzzle.ink
+  live steps = game.stroke.puzzle.figure.size
+
+  <div class="gauges">
+    <Gauge label="Ink" unit="drops" amount={game.stroke.ink_left()} total={@ink} scale={@steps}/>
+    <Gauge
+      label="Figure"
+      unit="steps"
+      amount={@steps - game.sight.missing.size}
+      total={@steps}
+      scale={@steps}
+    />
+  </div>
+}
+
+view Gauge(label: Str, unit: Literal, amount: Int, total: Int, scale: Int) {
+  <div class="gauge of-{unit}">
+    <h2 class="caption">{label}</h2>
+    <p class="reading"><b>{amount}</b>" of {total} {unit}"</p>
+    <div class="marks" style.width="{100 * total / scale}%">
+      for mark in 0..total { <span class.full={mark < amount}></span> }
+    </div>
+  </div>
 }
 
 view SlabList(slabs: [Slab]) {

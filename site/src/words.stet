@@ -1,5 +1,26 @@
 // What the page says about a puzzle.
 import ./rules/grid { Shift }
+import ./rules/stroke { Refusal, Stroke }
+
+// The one thing that the player most needs to know now.
+pub fn remark(stroke: Stroke, refusal: Refusal?) -> Text {
+  sight = stroke.sight()
+  bare = sight.missing.size.with_noun("step", "steps")
+  if sight.is_solved() {
+    "The figure is whole: {stroke.puzzle.figure.size} steps from {stroke.segments().size} drops of ink."
+  } else if refusal == :too_far {
+    "One stroke only. Carry on from either end of your line."
+  } else if not sight.strays.is_empty() {
+    strays = sight.strays.size.with_noun("stray", "strays")
+    "{strays} outside the figure. Drag back along your line, or undo."
+  } else if stroke.ink_left() == 0 {
+    "The pen is dry, with {bare} still bare. Let the twins do more."
+  } else if stroke.segments().is_empty() {
+    "Press on a dot of the figure, and drag along it."
+  } else {
+    "No strays so far, and {bare} to cover."
+  }
+}
 
 pub fn describe_shift(shift: Shift) -> Text {
   parts = [distance(shift.right, "left", "right"), distance(shift.down, "up", "down")]

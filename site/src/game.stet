@@ -1,0 +1,83 @@
+// The state of one puzzle while it's being played.
+import extra/undo
+import ./pictures/shapes { Point }
+import ./pointer { dots_passed, nearest_dot }
+import ./rules/gestures
+import ./rules/grid { Dot }
+import ./rules/puzzle { Puzzle }
+import ./rules/stroke { Refusal, Stroke }
+
+// The pointer that holds the pen, where it was last, and the stroke as it found it.
+data Grip { pointer: Int, point: Point, dot: Dot, before: Stroke, is_tap: Bool = true }
+
+pub helper play(puzzle: Puzzle) {
+  pub var stroke = Stroke(puzzle)
+  pub var refusal: Refusal? = none  // Why the latest move wasn't made.
+  pub var aim: Dot? = none          // The dot that's being pointed at, while the pen isn't held.
+  var grip: Grip? = none
+  var history = undo.History<Stroke>.new()
+
+  pub live sight = @stroke.sight()
+  pub live is_solved = @stroke.is_solved()
+  pub live can_undo = @history.can_undo()
+
+  pub fn press(pointer: Int, point: Point) {
+    // A second finger mustn't take the pen from the first.
+    if @is_solved or (@grip?.pointer else pointer) != pointer { return }
+    let_go()
+    before = copy @stroke
+    dot = nearest_dot(point)
+    @aim = none
+    @refusal = gestures.press(edit @stroke, dot)
+    if @refusal is not some(:too_far | :off_the_page) {
+      @grip = Grip { pointer, point, dot, before }
+    }
+  }
+
+  pub fn move(pointer: Int, point: Point) {
+    var held = @grip else return point_at(nearest_dot(point))
+    if held.pointer != pointer { return }
+    for dot in dots_passed(held.point, point) {
+      if dot == held.dot or @is_solved { continue }
+      held = Grip { ..held, dot, is_tap: false }
+      @refusal = gestures.drag(edit @stroke, dot)
+    }
+
+    @grip = Grip { ..held, point }
+  }
+
+  pub fn release(pointer: Int) {
+    held = copy @grip else return
+    if held.pointer != pointer { return }
+    if held.is_tap { gestures.join_taps(edit @stroke, held.before) }
+    let_go()
+  }
+
+  pub fn leave() { @aim = none }
+
+  fn point_at(dot: Dot) {
+    @aim = if puzzle.sheet.has(dot) { dot } else { none }
+  }
+
+  // All that was drawn in one grip is one step to undo.
+  fn let_go() {
+    held = @grip.take() else return
+    remember(held.before)
+  }
+
+  fn remember(before: Stroke) {
+    if before.dots != @stroke.dots { @history.record(before) }
+  }
+
+  pub fn take_back() {
+    let_go()
+    @history.undo(edit @stroke)
+    @refusal = none
+  }
+
+  pub fn start_over() {
+    let_go()
+    @history.change(edit @stroke, it => it.keep(0))
+    @refusal = none
+  }
+}

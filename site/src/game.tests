@@ -1,0 +1,98 @@
+import test_tabs { css, open_tab }
+import ./hands { draw, gauges, hold, point, solve_first_plate, status, stroke_path, tap }
+
+with test_tabs
+
+test "a line under the slab has a twin, and the part outside has none" {
+  tab = open_tab("/")
+  expect gauges(tab) == ["12 of 12 drops", "0 of 21 steps"]
+  draw(tab, [(4, 2), (3, 3), (4, 4)])
+  expect stroke_path(tab) == "M160 80L120 120L160 160"
+  expect tab.attribute(css(".twin"), "d") == "M160 200L120 240"
+  expect gauges(tab) == ["10 of 12 drops", "3 of 21 steps"]
+}
+
+test "pointing at a dot under a slab shows where its twin would land" {
+  tab = open_tab("/")
+  point(tab, 2, 1)
+  expect tab.attribute(css(".beam"), "d") == "M80 40L80 160"
+  point(tab, 2, 5)
+  expect tab.count(css(".ray")) == 0
+}
+
+test "strays are marked and counted, and go when the pen backs up" {
+  tab = open_tab("/")
+  hold(tab, [(0, 0), (1, 1)])
+  expect tab.count(css(".stray")) == 2
+  expect tab.count(css(".stray[d='M0 0L40 40'], .stray[d='M0 120L40 160']")) == 2
+  expect status(tab) == "2 strays outside the figure. Drag back along your line, or undo."
+  expect gauges(tab) == ["11 of 12 drops", "0 of 21 steps"]
+  point(tab, 0, 0)
+  expect tab.count(css(".stray")) == 0 and gauges(tab)[0] == "12 of 12 drops"
+}
+
+test "a second stroke is refused, but the first goes on from either end" {
+  tab = open_tab("/")
+  draw(tab, [(0, 0), (1, 0)])
+  draw(tab, [(0, 6), (2, 6)])
+  expect status(tab) == "One stroke only. Carry on from either end of your line."
+  draw(tab, [(1, 0), (2, 0)])
+  draw(tab, [(0, 0), (0, 1)])
+  expect stroke_path(tab) == "M80 0L40 0L0 0L0 40"
+}
+
+test "the pen stops when it's dry" {
+  tab = open_tab("/")
+  draw(tab, [(0, 0), (0, 6), (3, 6), (4, 5), (4, 4), (3, 3), (0, 3)])
+  expect gauges(tab) == ["0 of 12 drops", "12 of 21 steps"]
+  expect status(tab) == "The pen is dry, with 9 steps still bare. Let the twins do more."
+}
+
+test "tapping the corners draws the lines between them" {
+  tab = open_tab("/")
+  for (x, y) in [(0, 2), (0, 0), (2, 0)] { tap(tab, x, y) }
+  expect stroke_path(tab) == "M0 80L0 40L0 0L40 0L80 0"
+}
+
+test "a drag that's taken right back isn't mistaken for a tap" {
+  tab = open_tab("/")
+  tap(tab, 0, 2)
+  draw(tab, [(0, 0), (2, 0), (0, 0)])
+  expect gauges(tab)[0] == "12 of 12 drops"
+}
+
+test "Undo takes back one drag at a time, and Start over too" {
+  tab = open_tab("/")
+  expect tab.is_disabled("Undo") and tab.is_disabled("Start over")
+  draw(tab, [(0, 1), (0, 0), (1, 0)])
+  draw(tab, [(1, 0), (3, 0)])
+  tab.click("Start over")
+  expect gauges(tab) == ["12 of 12 drops", "0 of 21 steps"]
+  tab.click("Undo")
+  expect gauges(tab) == ["8 of 12 drops", "8 of 21 steps"]
+  tab.click("Undo")
+  expect stroke_path(tab) == "M0 40L0 0L40 0"
+}
+
+test "a solved figure can't be spoiled by another press" {
+  tab = open_tab("/")
+  solve_first_plate(tab)
+  draw(tab, [(2, 0), (2, 1)])
+  expect gauges(tab) == ["0 of 12 drops", "21 of 21 steps"]
+  expect status(tab) == "The figure is whole: 21 steps from 12 drops of ink."
+}
+
+test "a second finger is ignored, and an interrupted touch keeps its line" {
+  tab = open_tab("/")
+  board = css("#board")
+  tab.finger_down(board, 0.0, 40.0)
+  tab.finger_down(board, 0.0, 120.0, finger: 2)
+  tab.finger_move(board, 40.0, 120.0, finger: 2)
+  tab.finger_up(finger: 2)
+  tab.finger_move(board, 0.0, 0.0)
+  tab.cancel_touch()
+  tab.finger_down(board, 0.0, 0.0)
+  tab.finger_move(board, 40.0, 0.0)
+  tab.finger_up()
+  expect stroke_path(tab) == "M0 40L0 0L40 0"
+}

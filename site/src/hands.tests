@@ -1,0 +1,31 @@
+// What a player does on the page, and what they can read from it, in dots.
+import test_tabs { BrowserTab, css }
+
+pub fn point(tab: BrowserTab, x: Int, y: Int) {
+  tab.point_at(css("#board"), F64(x * 40), F64(y * 40))
+}
+
+// Presses at the first corner, and drags through the rest without letting go.
+pub fn hold(tab: BrowserTab, corners: [(Int, Int)]) {
+  for i, (x, y) in corners {
+    point(tab, x, y)
+    if i == 0 { tab.pointer_down() }
+  }
+}
+
+pub fn draw(tab: BrowserTab, corners: [(Int, Int)]) {
+  hold(tab, corners)
+  tab.pointer_up()
+}
+
+pub fn tap(tab: BrowserTab, x: Int, y: Int) { draw(tab, [(x, y)]) }
+
+pub fn solve_first_plate(tab: BrowserTab) {
+  draw(tab, [(0, 0), (3, 0), (4, 1), (4, 2), (3, 3), (0, 3), (0, 0)])
+}
+
+pub fn stroke_path(tab: BrowserTab) -> Text? { tab.attribute(css("#board .stroke"), "d") }
+
+pub fn status(tab: BrowserTab) -> Text { tab.texts(css(".remark")).join("") }
+
+pub fn gauges(tab: BrowserTab) -> List<Text> { tab.texts(css(".gauge .reading")) }

@@ -1,0 +1,18 @@
+.stroke, .twin, .stray { fill: none; stroke-width: var(--line-width); transition: stroke-width 0.7s, stroke 0.7s }
+.stroke { stroke: var(--ink) }
+.twin { stroke: var(--twin-ink, var(--tint-deep)); animation: soak 0.25s }
+.stray { stroke: var(--stray) }
+
+.cross circle { fill: var(--stray) }
+.cross path { stroke: #fff; stroke-width: 1.6 }
+
+.nib { fill: var(--ink); transition: translate 0.07s }
+.steel { fill: var(--gold); stroke: var(--ink); stroke-width: 1 }
+.aim { fill: none; stroke: var(--ink); stroke-width: 1.5 }
+
+.ray { stroke: var(--tint-deep); animation: soak 0.25s }
+.ray circle { fill: var(--tint); stroke-width: 2 }
+.beam { stroke-width: 1.6; stroke-dasharray: 0 5 }
+.landing { fill: var(--tint); fill-opacity: 0.1; stroke-opacity: 0.5; stroke-width: 0.8; stroke-dasharray: 4 4 }
+
+@keyframes soak { from { opacity: 0 } }
