@@ -3,6 +3,7 @@ import ./game { play }
 import ./pictures/crystal { Crystal, CrystalFills }
 import ./pictures/ink
 import ./pictures/lettering { Lettering }
+import ./pictures/scrawl { Scrawl }
 import ./pictures/shapes { Frame, Point, spots }
 import ./rules/plates { Plate }
 
@@ -13,7 +14,7 @@ pub view Board(plate: Plate, game: play) {
     @frame.point(event.x / event.width, event.y / event.height)
   }
 
-  <div class="paper" class.solved={game.is_solved}>
+  <div class="paper" class.solved={game.is_solved} class.lifted={game.is_lifted}>
     <svg
       id="board"
       viewBox={@frame.view_box()}
@@ -28,7 +29,7 @@ pub view Board(plate: Plate, game: play) {
       <CrystalFills/>
       <g>
         for i, slab in plate.puzzle.slabs key i {
-          <Crystal slab={slab} tint={i} is_lifted={false}/>
+          <Crystal slab={slab} tint={i} is_lifted={game.is_lifted}/>
         }
       </g>
       <g class="figure"><Lettering monogram={plate.monogram}/></g>
@@ -36,6 +37,7 @@ pub view Board(plate: Plate, game: play) {
       <g class="twins"><ink.Twins stroke={game.stroke} sight={game.sight}/></g>
       <g class="line"><ink.Line dots={game.stroke.dots}/></g>
       <ink.Strays sight={game.sight}/>
+      if game.is_lifted { <Scrawl dots={game.stroke.dots}/> }
       if not game.is_solved { <Pen game={game}/> }
     </svg>
   </div>

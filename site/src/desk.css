@@ -6,6 +6,7 @@
   padding: 0.5rem 2rem 2rem;
 }
 
+p, h1, h2 { margin: 0 }
 hgroup { grid-area: title; display: grid; gap: 0.5rem }
 h1 { font-size: 2.3rem; font-weight: 400; line-height: 1.1 }
 .story { font: 1.1rem/1.5 var(--font-heading); color: var(--soft) }
@@ -28,6 +29,8 @@ h1 { font-size: 2.3rem; font-weight: 400; line-height: 1.1 }
 
 .buttons { display: flex; flex-wrap: wrap; gap: 0.5rem }
 .buttons > * { flex: auto; min-height: 2.8rem }
+.buttons > :not(.primary) { background: #ffffff14; border: 1px solid #ffffff24 }
+.buttons > :not(.primary, :disabled):hover { background: #ffffff26 }
 
 .slabs { display: flex; flex-wrap: wrap; gap: 0.4rem; margin: 0.5rem 0 0; padding: 0; list-style: none }
 

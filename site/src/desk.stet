@@ -20,9 +20,17 @@ pub view Desk(plate: Plate) {
       <Gauges game={@game}/>
       <SlabList slabs={plate.puzzle.slabs}/>
       <p class="remark" class.amiss={not @game.sight.strays.is_empty()} role="status">
-        {words.remark(@game.stroke, @game.refusal)}
+        {
+          if @game.is_lifted {
+            words.reveal_remark(@game.stroke)
+          } else {
+            words.remark(@game.stroke, @game.refusal)
+          }
+        }
       </p>
-      <div class="buttons"><Tools game={@game}/></div>
+      <div class="buttons">
+        if @game.is_solved { <Ending game={@game}/> } else { <Tools game={@game}/> }
+      </div>
     </section>
   </main>
 }
@@ -34,6 +42,17 @@ view Tools(game: play) {
   <button disabled={game.stroke.dots.is_empty()} on.click={game.start_over()}>
     <Icon name={icons.eraser}/>"Start over"
   </button>
+}
+
+view Ending(game: play) {
+  <button autofocus class.primary={not game.is_lifted} on.click={game.lift_or_lower()}>
+    if game.is_lifted {
+      <Icon name={icons.arrow_down_to_line}/>"Lower the slabs"
+    } else {
+      <Icon name={icons.arrow_up_from_line}/>"Lift the slabs"
+    }
+  </button>
+  <button on.click={game.start_over()}><Icon name={icons.eraser}/>"Draw again"</button>
 }
 
 // Both gauges have the same scale, which shows how short of ink the player is.

@@ -14,6 +14,7 @@ pub helper play(puzzle: Puzzle) {
   pub var stroke = Stroke(puzzle)
   pub var refusal: Refusal? = none  // Why the latest move wasn't made.
   pub var aim: Dot? = none          // The dot that's being pointed at, while the pen isn't held.
+  pub var is_lifted = false
   var grip: Grip? = none
   var history = undo.History<Stroke>.new()
 
@@ -69,7 +70,10 @@ pub helper play(puzzle: Puzzle) {
     if before.dots != @stroke.dots { @history.record(before) }
   }
 
+  pub fn lift_or_lower() { @is_lifted = @is_solved and not @is_lifted }
+
   pub fn take_back() {
+    if @is_solved { return }
     let_go()
     @history.undo(edit @stroke)
     @refusal = none
@@ -78,6 +82,7 @@ pub helper play(puzzle: Puzzle) {
   pub fn start_over() {
     let_go()
     @history.change(edit @stroke, it => it.keep(0))
+    @is_lifted = false
     @refusal = none
   }
 }

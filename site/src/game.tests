@@ -96,3 +96,24 @@ test "a second finger is ignored, and an interrupted touch keeps its line" {
   tab.finger_up()
   expect stroke_path(tab) == "M0 40L0 0L40 0"
 }
+
+test "lifting the slabs leaves only the scrawl, and lowering them brings the figure back" {
+  tab = open_tab("/")
+  expect not tab.is_visible("Lift the slabs")
+  solve_first_plate(tab)
+  tab.click("Lift the slabs")
+  expect tab.count(css(".crystal.lifted")) == 1 and tab.count(css(".scrawl")) == 1
+  expect status(tab)
+    == "This scrawl is all that you wrote. The other 9 steps were a trick of the light."
+  tab.click("Lower the slabs")
+  expect tab.count(css(".lifted, .scrawl")) == 0 and tab.count(css(".twin")) == 12
+}
+
+test "drawing again puts the slabs back and fills the pen" {
+  tab = open_tab("/")
+  solve_first_plate(tab)
+  tab.click("Lift the slabs")
+  tab.click("Draw again")
+  expect tab.count(css(".lifted, .scrawl, .twin")) == 0
+  expect gauges(tab) == ["12 of 12 drops", "0 of 21 steps"]
+}

@@ -22,6 +22,11 @@ pub fn remark(stroke: Stroke, refusal: Refusal?) -> Text {
   }
 }
 
+pub fn reveal_remark(stroke: Stroke) -> Text {
+  supplied = stroke.puzzle.figure.size - stroke.segments().size
+  "This scrawl is all that you wrote. The other {supplied} steps were a trick of the light."
+}
+
 pub fn describe_shift(shift: Shift) -> Text {
   parts = [distance(shift.right, "left", "right"), distance(shift.down, "up", "down")]
   parts.filter(part => not part.is_empty()).join(", ")
