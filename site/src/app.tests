@@ -1,4 +1,6 @@
-import test_tabs { css, open_tab }
+import test_tabs { css, open_tab, role }
+import ./hands { draw, gauges, solve_first_plate }
+import ./rules/plates
 
 with test_tabs
 
@@ -14,4 +16,53 @@ test "each dot under the slab has an arrow that points the way of its twin" {
   tab = open_tab("/")
   expect tab.count(css(".grain")) == 26
   expect tab.count(css(".grain[transform$='rotate(90)']")) == 26
+}
+
+test "the next plate starts blank, with its own ink and slab" {
+  tab = open_tab("/")
+  solve_first_plate(tab)
+  expect tab.texts(css("h1")) == ["Seeing double"]
+  tab.click("Lift the slabs")
+  tab.click("Next plate")
+  expect tab.texts(css("h1")) == ["Bare paper"] and tab.is_visible("Plate 2 of {plates.all.size}")
+  expect gauges(tab) == ["9 of 9 drops", "0 of 14 steps"] and tab.is_disabled("Undo")
+  expect tab.texts(css(".slabs li")) == ["4 left"]
+}
+
+test "an answer is kept in the cabinet, and a later visit opens the first unsolved plate" {
+  tab = open_tab("/?plate=two-crystals")
+  draw(tab, [(0, 0), (0, 3), (4, 3), (4, 6)])
+  tab.visit("/")
+  solve_first_plate(tab)
+  tab.visit("/")
+  expect tab.texts(css("h1")) == ["Bare paper"]
+  expect tab.texts(css(".tally")) == ["2/{plates.all.size}"]
+  tab.click(css(".tally"))
+  expect tab.texts(css("a:has(.scrawl) b")) == ["1. Seeing double", "3. Two crystals"]
+  expect tab.texts(css("li small"))[..3] == ["Solved", "1 slab", "Solved"]
+  tab.click(css("b", text: "3. Two crystals"))
+  expect tab.texts(css(".slabs li")) == ["4 right", "4 left"]
+}
+
+test "two tabs that are open together keep both of their answers" {
+  first = open_tab("/")
+  second = open_tab("/?plate=two-crystals")
+  solve_first_plate(first)
+  draw(second, [(0, 0), (0, 3), (4, 3), (4, 6)])
+  first.reload()
+  expect first.texts(css(".tally")) == ["2/{plates.all.size}"]
+}
+
+test "a saved stroke counts only if it solves its plate" {
+  tab = open_tab("/?show=cabinet")
+  right = `"bare-paper":[[4,0],[4,1],[4,2],[4,3],[4,4],[4,5],[3,6],[2,6],[1,6],[0,5]]`
+  wrong = `"seeing-double":[[0,0],[1,0]],"two-crystals":[[0,0],[9000000000,4]]`
+  tab.store(:local, "answers", `{"by_plate":{` + "{right},{wrong}" + `}}`)
+  expect tab.texts(css(".solved b")) == ["2. Bare paper"]
+}
+
+test "an address with no plate says so, and shows the cabinet" {
+  tab = open_tab("/?plate=quartz")
+  expect tab.texts(role(:alert)) == ["There's no such plate, so here are all of them."]
+  expect tab.texts(css("h1")) == ["The cabinet"]
 }

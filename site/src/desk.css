@@ -6,11 +6,7 @@
   padding: 0.5rem 2rem 2rem;
 }
 
-p, h1, h2 { margin: 0 }
-hgroup { grid-area: title; display: grid; gap: 0.5rem }
-h1 { font-size: 2.3rem; font-weight: 400; line-height: 1.1 }
-.story { font: 1.1rem/1.5 var(--font-heading); color: var(--soft) }
-
+hgroup { grid-area: title }
 .page { grid-area: page }
 .notes { grid-area: notes; display: flex; flex-direction: column; gap: 1.4rem }
 
@@ -31,6 +27,8 @@ h1 { font-size: 2.3rem; font-weight: 400; line-height: 1.1 }
 .buttons > * { flex: auto; min-height: 2.8rem }
 .buttons > :not(.primary) { background: #ffffff14; border: 1px solid #ffffff24 }
 .buttons > :not(.primary, :disabled):hover { background: #ffffff26 }
+
+.onward { display: grid; grid-auto-rows: 2.8rem; margin-top: -0.4rem }
 
 .slabs { display: flex; flex-wrap: wrap; gap: 0.4rem; margin: 0.5rem 0 0; padding: 0; list-style: none }
 

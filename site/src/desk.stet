@@ -1,5 +1,6 @@
 // One plate being played: its page, and the notes and buttons beside it.
 import icons { Icon }
+import ./answers
 import ./board { Board }
 import ./game { play }
 import ./pictures/crystal { ShiftArrow }
@@ -7,11 +8,13 @@ import ./rules/plates { Plate }
 import ./rules/slab { Slab }
 import ./words
 
-pub view Desk(plate: Plate) {
-  live game = play(plate.puzzle)
+// The children lead onward, once the slabs have been lifted.
+pub view Desk(plate: Plate, caption: Str, children: view()) {
+  live game = play(plate.puzzle, on.solve: answers.save(plate, value))
 
   <main class="desk">
     <hgroup>
+      <p class="caption">{caption}</p>
       <h1>{plate.title}</h1>
       <p class="story">{plate.story}</p>
     </hgroup>
@@ -31,6 +34,7 @@ pub view Desk(plate: Plate) {
       <div class="buttons">
         if @game.is_solved { <Ending game={@game}/> } else { <Tools game={@game}/> }
       </div>
+      if @game.is_lifted { <div class="onward">children()</div> }
     </section>
   </main>
 }

@@ -10,7 +10,7 @@ import ./rules/stroke { Refusal, Stroke }
 // The pointer that holds the pen, where it was last, and the stroke as it found it.
 data Grip { pointer: Int, point: Point, dot: Dot, before: Stroke, is_tap: Bool = true }
 
-pub helper play(puzzle: Puzzle) {
+pub helper play(puzzle: Puzzle, on.solve: List<Dot>) {
   pub var stroke = Stroke(puzzle)
   pub var refusal: Refusal? = none  // Why the latest move wasn't made.
   pub var aim: Dot? = none          // The dot that's being pointed at, while the pen isn't held.
@@ -29,7 +29,7 @@ pub helper play(puzzle: Puzzle) {
     before = copy @stroke
     dot = nearest_dot(point)
     @aim = none
-    @refusal = gestures.press(edit @stroke, dot)
+    report(gestures.press(edit @stroke, dot))
     if @refusal is not some(:too_far | :off_the_page) {
       @grip = Grip { pointer, point, dot, before }
     }
@@ -41,7 +41,7 @@ pub helper play(puzzle: Puzzle) {
     for dot in dots_passed(held.point, point) {
       if dot == held.dot or @is_solved { continue }
       held = Grip { ..held, dot, is_tap: false }
-      @refusal = gestures.drag(edit @stroke, dot)
+      report(gestures.drag(edit @stroke, dot))
     }
 
     @grip = Grip { ..held, point }
@@ -58,6 +58,11 @@ pub helper play(puzzle: Puzzle) {
 
   fn point_at(dot: Dot) {
     @aim = if puzzle.sheet.has(dot) { dot } else { none }
+  }
+
+  fn report(outcome: Refusal?) {
+    @refusal = outcome
+    if @is_solved { on.solve(@stroke.dots) }
   }
 
   // All that was drawn in one grip is one step to undo.

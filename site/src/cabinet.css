@@ -1,0 +1,37 @@
+main { max-width: 76rem; margin: 0 auto; padding: 0.5rem clamp(1rem, 3vw, 2rem) 3rem }
+hgroup { text-align: center }
+
+ol {
+  display: grid;
+  grid-template-columns: repeat(auto-fill, minmax(min(10.5rem, 40vw), 1fr));
+  gap: 1rem;
+  margin: 1.5rem 0 0;
+  padding: 0;
+  list-style: none;
+}
+
+li { display: grid; margin: 0 }
+
+a {
+  display: grid;
+  align-content: start;
+  justify-items: center;
+  padding: 0 0.4rem 0.7rem;
+  border-radius: 4px;
+  color: var(--ink);
+  background: var(--paper-lit);
+  box-shadow: 0 6px 18px #0007;
+  text-align: center;
+  text-decoration: none;
+  transition: transform 0.2s;
+}
+
+a:hover { transform: translateY(-4px) rotate(-1deg) }
+
+svg { width: 88% }
+b { font: 1rem/1.25 var(--font-heading) }
+small { color: #66583e }
+
+.figure { transition: opacity 0.3s }
+.solved .figure { opacity: 0.12 }
+.solved:is(:hover, :focus-visible) .figure { opacity: 1 }
