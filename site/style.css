@@ -42,6 +42,7 @@ h1 { font-size: 2.3rem; font-weight: 400; line-height: 1.1; letter-spacing: 0 }
 .tint-3 { --tint: #7ed69b; --tint-deep: #23793f }
 .tint-4 { --tint: #f29fd6; --tint-deep: #a63a8a }
 .tint-5 { --tint: #8fabff; --tint-deep: #2f52c4 }
+.tint-6 { --tint: #cbd667; --tint-deep: #68730f }
 
 @media (prefers-reduced-motion: reduce) {
   *, ::before, ::after { animation: none !important; transition: none !important }

@@ -31,7 +31,7 @@ test "the next plate starts blank, with its own ink and slab" {
 
 test "an answer is kept in the cabinet, and a later visit opens the first unsolved plate" {
   tab = open_tab("/?plate=two-crystals")
-  draw(tab, [(0, 0), (0, 3), (4, 3), (4, 6)])
+  draw(tab, [(0, 0), (0, 2), (4, 2), (4, 6)])
   tab.visit("/")
   solve_first_plate(tab)
   tab.visit("/")
@@ -48,7 +48,7 @@ test "two tabs that are open together keep both of their answers" {
   first = open_tab("/")
   second = open_tab("/?plate=two-crystals")
   solve_first_plate(first)
-  draw(second, [(0, 0), (0, 3), (4, 3), (4, 6)])
+  draw(second, [(0, 0), (0, 2), (4, 2), (4, 6)])
   first.reload()
   expect first.texts(css(".tally")) == ["2/{plates.all.size}"]
 }

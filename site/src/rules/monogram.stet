@@ -2,7 +2,8 @@
 import ./grid { Dot, Segment, line_through, segments_along }
 
 // A letter is four steps wide and six high. Its lines have commas between them, and each is a
-// list of corners, where "46" is the dot at x = 4 and y = 6.
+// list of corners, where "46" is the dot at x = 4 and y = 6. The shapes of H, I, K, X and Y
+// were chosen so that every pair of letters can be made into a puzzle.
 pub table Letter | corners: Str {
   a              | "06 02 20 42 46, 04 44"
   b              | "03 33 44 45 36 06 00 30 41 42 33"
@@ -11,10 +12,10 @@ pub table Letter | corners: Str {
   e              | "40 00 06 46, 03 33"
   f              | "40 00 06, 03 33"
   g              | "41 30 10 01 05 16 36 45 43 23"
-  h              | "00 06, 40 46, 03 43"
-  i              | "10 30, 20 26, 16 36"
+  h              | "00 06, 40 46, 02 42"
+  i              | "00 40, 20 26, 06 46"
   j              | "20 40 45 36 16 05 04"
-  k              | "00 06, 03 13, 40 13 46"
+  k              | "00 06, 40 04, 22 44 46"
   l              | "00 06 46"
   m              | "06 00 22 40 46"
   n              | "00 06, 01 45, 40 46"
@@ -27,8 +28,8 @@ pub table Letter | corners: Str {
   u              | "00 05 16 36 45 40"
   v              | "00 04 26 44 40"
   w              | "00 06 24 46 40"
-  x              | "00 01 45 46, 40 41 05 06"
-  y              | "00 01 23 41 40, 23 26"
+  x              | "00 22 24 46, 40 22, 24 06"
+  y              | "00 02 24 42 40, 24 26"
   z              | "00 40 41 05 06 46"
 }
 
@@ -46,6 +47,8 @@ pub fn Initial.lines(self) -> List<List<Dot>> {
 
   lines
 }
+
+pub fn Initial.dots(self) -> List<Dot> { @lines().flat_map(line => line) }
 
 pub fn Initial.segments(self) -> List<Segment> { @lines().flat_map(line => segments_along(line)) }
 

@@ -2,7 +2,7 @@ import ./samples { along }
 
 test "each letter fills its height, keeps to its box and repeats no segment" {
   initial = Initial(Letter.all[each(0..26)], 0, 0)
-  dots = initial.lines().flat_map(line => line)
+  dots = initial.dots()
   expect dots.all(dot => 0 <= dot.x <= 4)
   expect dots.map(dot => dot.y).min() == 0 and dots.map(dot => dot.y).max() == 6
   expect Set.of(initial.segments()).size == initial.segments().size

@@ -47,8 +47,8 @@ pub const lessons: List<Plate> = [
     "Each slab throws its twins in its own direction. The little arrows show which way.",
     initials: [Initial(:h, 0, 0)],
     slabs: [
-      slab([(-1, 1), (1, -1), (1, 2), (-1, 4)], Shift(4, 0)),
-      slab([(3, 4), (5, 2), (5, 5), (3, 7)], Shift(-4, 0)),
+      slab([(-1, 0), (0, -1), (1, -1), (1, 1), (-1, 3)], Shift(4, 0)),
+      slab([(3, 3), (5, 1), (5, 5), (3, 7)], Shift(-4, 0)),
     ],
     ink: 10,
   ),

@@ -31,7 +31,7 @@ fn widened(span: Span, extra: Int) -> Span {
 }
 
 // The page is a square, with a margin round the figure, and room for every slab and every twin.
-fn sheet_for(figure: Set<Segment>, slabs: [Slab]) -> Sheet {
+pub fn sheet_for(figure: Set<Segment>, slabs: [Slab]) -> Sheet {
   var sheet = Sheet { x: Span.only(0), y: Span.only(0) }
   for segment in figure {
     for end in [segment.from, segment.to] {
