@@ -1,6 +1,7 @@
 import test_tabs { css, open_tab, role }
 import ./hands { draw, gauges, solve_first_plate }
 import ./rules/plates
+import ./rules/solver { shortest_answer }
 
 with test_tabs
 
@@ -65,4 +66,20 @@ test "an address with no plate says so, and shows the cabinet" {
   tab = open_tab("/?plate=quartz")
   expect tab.texts(role(:alert)) == ["There's no such plate, so here are all of them."]
   expect tab.texts(css("h1")) == ["The cabinet"]
+}
+
+test "the whole game can be played through" {
+  set_time_limit(5m)
+  tab = open_tab("/")
+  for i, plate in plates.all {
+    expect tab.texts(css("h1")) == [plate.title]
+    answer = shortest_answer(plate.puzzle) else panic("there's no answer")
+    draw(tab, answer.map(dot => (dot.x, dot.y)))
+    tab.click("Lift the slabs")
+    tab.click(if i < 17 { "Next plate" } else { "See your scrawls" })
+  }
+
+  expect tab.count(css(".scrawl")) == 18 and tab.texts(css(".tally")) == ["18/18"]
+  tab.visit("/")
+  expect tab.is_visible("Every plate is solved, and not one of them says what it seems to.")
 }

@@ -32,6 +32,8 @@ svg { width: 88% }
 b { font: 1rem/1.25 var(--font-heading) }
 small { color: #66583e }
 
+.slab { fill: var(--tint); fill-opacity: 0.35; stroke: var(--tint); stroke-width: 3 }
+.figure :global(.edge) { stroke: #4d4029; stroke-width: 20 }
 .figure { transition: opacity 0.3s }
 .solved .figure { opacity: 0.12 }
 .solved:is(:hover, :focus-visible) .figure { opacity: 1 }

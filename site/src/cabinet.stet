@@ -2,7 +2,7 @@
 import ./answers
 import ./pictures/lettering { Lettering }
 import ./pictures/scrawl { Scrawl }
-import ./pictures/shapes { Frame }
+import ./pictures/shapes { Frame, outline, polygon }
 import ./rules/plates { Plate }
 
 pub view Cabinet() {
@@ -28,7 +28,12 @@ view Specimen(plate: Plate, number: Int) {
 
   <a href="?plate={plate.id}" class.solved={@answer is not none}>
     <svg viewBox={Frame.around(plate.puzzle.sheet).view_box()} aria-hidden="true">
-      <g class="figure"><Lettering monogram={plate.monogram}/></g>
+      <g class="figure">
+        for i, slab in plate.puzzle.slabs key i {
+          <path class="slab tint-{i}" d={polygon(outline(slab))}/>
+        }
+        <Lettering monogram={plate.monogram}/>
+      </g>
       if @answer is some(stroke) { <Scrawl dots={stroke.dots}/> }
     </svg>
     <b>"{number}. {plate.title}"</b>

@@ -117,3 +117,11 @@ test "drawing again puts the slabs back and fills the pen" {
   expect tab.count(css(".lifted, .scrawl, .twin")) == 0
   expect gauges(tab) == ["12 of 12 drops", "0 of 21 steps"]
 }
+
+test "each twin has the tint of the slab that made it, wherever it lands" {
+  tab = open_tab("/?plate=only-once")
+  draw(tab, [(0, 1), (0, 0), (2, 2), (3, 1)])
+  expect tab.attribute(css(".twin.tint-0"), "d") == "M160 0L160 40"
+  expect tab.attribute(css(".twin.tint-1"), "d") == "M160 0L120 40"
+  expect tab.texts(css(".slabs .tint-1")) == ["1 right, 1 up"]
+}

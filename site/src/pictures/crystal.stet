@@ -12,10 +12,10 @@ pub view CrystalFills() {
       <stop offset="0.3" stop-color="#fff" stop-opacity="0.05"/>
       <stop offset="0.31" stop-color="#fff" stop-opacity="0.4"/>
       <stop offset="0.5" stop-color="#fff" stop-opacity="0"/>
-      <stop offset="0.66" stop-color="#ff8fc8" stop-opacity="0.2"/>
-      <stop offset="0.75" stop-color="#ffe97a" stop-opacity="0.3"/>
-      <stop offset="0.84" stop-color="#6df0d2" stop-opacity="0.26"/>
-      <stop offset="1" stop-color="#8f9bff" stop-opacity="0.2"/>
+      <stop offset="0.66" stop-color="#ff8fc8" stop-opacity="0.14"/>
+      <stop offset="0.75" stop-color="#ffe97a" stop-opacity="0.22"/>
+      <stop offset="0.84" stop-color="#6df0d2" stop-opacity="0.18"/>
+      <stop offset="1" stop-color="#8f9bff" stop-opacity="0.14"/>
     </linearGradient>
     <pattern id="cleavage" width="170" height="150" patternUnits="userSpaceOnUse">
       <path
