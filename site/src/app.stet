@@ -3,9 +3,12 @@
 import icons { Icon }
 import router
 import site
+import widgets/toasts
 import ./answers
 import ./cabinet { Cabinet }
 import ./desk { Desk }
+import ./own { OrderForm, OwnPlate }
+import ./rules/monogram { initials_of, spell }
 import ./rules/plates
 
 const config = site.Config { base: "./" }
@@ -20,16 +23,32 @@ view Page() {
           <span class="label">"Cabinet"</span>
           <span class="tally">"{answers.solved_count}/{plates.all.size}"</span>
         </a>
+        <a class="button ghost" href="?show=initials">
+          <Icon name={icons.gem}/><span class="label">"Cut your own"</span>
+        </a>
       </nav>
     </header>
-    if router.query("plate") is some(id) {
-      <NumberedPlate key={id} id={id}/>
-    } else if router.query("show") == "cabinet" {
-      <Cabinet/>
-    } else {
-      <FirstUnsolved/>
-    }
+    <Screen/>
+    <toasts.ToastList/>
   </div>
+}
+
+view Screen() {
+  if router.query("plate") is some(id) {
+    <NumberedPlate key={id} id={id}/>
+  } else if router.query("initials") is some(name) {
+    if initials_of(name) is some(letters) {
+      <OwnPlate key={spell(letters)} letters={letters}/>
+    } else {
+      <OrderForm/>
+    }
+  } else {
+    match router.query("show") else "" {
+      "cabinet" => <Cabinet/>
+      "initials" => <OrderForm/>
+      else => <FirstUnsolved/>
+    }
+  }
 }
 
 view FirstUnsolved() {
@@ -41,17 +60,25 @@ view FirstUnsolved() {
 
 view NumberedPlate(id: Str) {
   if plates.all.find_where(plate => plate.id == id) is some(i) {
-    <Desk plate={plates.all[i]} caption="Plate {i + 1} of {plates.all.size}">
-      if plates.all.get(i + 1) is some(next) {
-        <a class="button primary" href="?plate={next.id}">
-          "Next plate"<Icon name={icons.arrow_right}/>
-        </a>
-      } else {
-        <a class="button primary" href="?show=cabinet">"See your scrawls"</a>
-      }
+    <Desk
+      plate={plates.all[i]}
+      caption="Plate {i + 1} of {plates.all.size}"
+      on.solve={answers.save(plates.all[i], value)}
+    >
+      view onward() { <LinkOnward after={i}/> }
     </Desk>
   } else {
     <p class="alert warning" role="alert">"There's no such plate, so here are all of them."</p>
     <Cabinet/>
+  }
+}
+
+view LinkOnward(after: Int) {
+  if plates.all.get(after + 1) is some(next) {
+    <a class="button primary" href="?plate={next.id}">
+      "Next plate"<Icon name={icons.arrow_right}/>
+    </a>
+  } else {
+    <a class="button primary" href="?show=cabinet">"See your scrawls"</a>
   }
 }

@@ -1,16 +1,16 @@
 // One plate being played: its page, and the notes and buttons beside it.
 import icons { Icon }
-import ./answers
 import ./board { Board }
 import ./game { play }
 import ./pictures/crystal { ShiftArrow }
+import ./rules/grid { Dot }
 import ./rules/plates { Plate }
 import ./rules/slab { Slab }
 import ./words
 
-// The children lead onward, once the slabs have been lifted.
-pub view Desk(plate: Plate, caption: Str, children: view()) {
-  live game = play(plate.puzzle, on.solve: answers.save(plate, value))
+// `onward` is shown once the slabs have been lifted.
+pub view Desk(plate: Plate, caption: Str, onward: view(), children: view(), on.solve: List<Dot>) {
+  live game = play(plate.puzzle, on.solve: on.solve(value))
 
   <main class="desk">
     <hgroup>
@@ -34,7 +34,8 @@ pub view Desk(plate: Plate, caption: Str, children: view()) {
       <div class="buttons">
         if @game.is_solved { <Ending game={@game}/> } else { <Tools game={@game}/> }
       </div>
-      if @game.is_lifted { <div class="onward">children()</div> }
+      if @game.is_lifted { <div class="onward">onward()</div> }
+      children()
     </section>
   </main>
 }

@@ -1,4 +1,5 @@
 // An alphabet that can be drawn from dot to dot, and monograms that are made of it.
+import text_search
 import ./grid { Dot, Segment, line_through, segments_along }
 
 // A letter is four steps wide and six high. Its lines have commas between them, and each is a
@@ -63,4 +64,16 @@ pub fn Monogram.spelling(self) -> Text { spell(@initials.map(initial => initial.
 
 pub fn spell(letters: [Letter]) -> Text {
   letters.map(letter => letter.name.upper_ascii()).join("")
+}
+
+// Reads "AL", "a.l." or "Ada Lovelace". Returns none unless there are two or three initials.
+pub fn initials_of(name: Str) -> List<Letter>? {
+  words = text_search.fold(name).replace(".", " ").words().list().map(word => word.chars.list())
+  firsts = if words is [only] { only } else { words.map(word => word[0]) }
+  if not (2 <= firsts.size <= 3) { return none }
+
+  var letters = List<Letter>()
+  for first in firsts { letters.push(try Letter.from_name("{first}")) }
+
+  letters
 }

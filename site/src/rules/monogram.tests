@@ -15,3 +15,12 @@ test "two letters can share a stem" {
   expect monogram.spelling() == "HL"
   expect monogram.figure().size == 20
 }
+
+test "initials can be written in several ways" {
+  expect initials_of(each("EM", "em", " E.M. ", "e m", "Étienne  Malus")) == some([:e, :m])
+  expect initials_of("J. S. Bach") == some([:j, :s, :b])
+}
+
+test "anything but two or three letters is refused" {
+  expect initials_of(each("", " . ", "A", "ABCD", "A B C D", "R2", "李 白")) is none
+}

@@ -1,0 +1,125 @@
+// Puzzles that are cut to order, from someone's own initials.
+import browser
+import icons { Icon }
+import router
+import worker
+import widgets/toasts
+import ./desk { Desk }
+import ./pictures/lettering { Lettering }
+import ./rules/cutter
+import ./rules/monogram { Initial, Letter, Monogram, initials_of, spell }
+import ./rules/plates { Plate }
+
+pub view OrderForm() {
+  var name = ""
+  var was_refused = false
+
+  fn order() {
+    if initials_of(@name) is some(letters) {
+      router.push("?initials={spell(letters)}")
+    } else {
+      @was_refused = true
+    }
+  }
+
+  <main>
+    <hgroup>
+      <h1>"Cut your own"</h1>
+      <p class="story">
+        "Your initials are woven into a monogram, and slabs are cut to fit it. Solve it yourself, or send one to a friend."
+      </p>
+    </hgroup>
+    <Proof letters={initials_of(@name) else [:a, :b, :c]} is_sample={initials_of(@name) is none}/>
+    <form on.submit={order()}>
+      <label>
+        "Name or initials"
+        <input
+          autofocus
+          autocomplete="off"
+          placeholder="Ada Lovelace"
+          value={edit @name}
+          on.input={@was_refused = false}
+        />
+      </label>
+      <button class="primary">"Cut the slabs"</button>
+      if @was_refused {
+        <p class="danger" role="alert">"A monogram needs two or three initials, from A to Z."</p>
+      }
+    </form>
+  </main>
+}
+
+// The letters side by side, before they're woven.
+view Proof(letters: [Letter], is_sample: Bool) {
+  live initials =
+    List.filled_by(letters.size, i => Initial(letters[i], 6 * i - 3 * letters.size + 1, 0))
+
+  <svg viewBox="-400 -60 800 360" role="img" aria-label="The letters {spell(letters)}">
+    <g class.sample={is_sample}><Lettering monogram={Monogram { initials: @initials }}/></g>
+  </svg>
+}
+
+type Order = cutting | ready(Plate) | stubborn | failed
+
+pub view OwnPlate(letters: List<Letter>) {
+  var order = Order.cutting
+
+  task cut_slabs {
+    wanted = copy letters
+    made = await worker.run(() => cutter.cut(wanted))
+    @order = match made {
+      some(some(cut)) => :ready(plate_for(cut))
+      some(none) => :stubborn
+      none => :failed
+    }
+  }
+
+  match @order {
+    :cutting => <main><p class="story" role="status">"Cutting the slabs…"</p></main>
+    :stubborn => <Stubborn letters={letters}/>
+    :failed => <main>
+      <p class="story" role="alert">
+        "The slabs couldn't be cut. Check your connection, and reload."
+      </p>
+    </main>
+    :ready(plate) => <Desk plate={plate} caption="Cut to order">
+      view onward() {
+        <a class="button primary" href="?show=initials">"Cut another"</a>
+      }
+      <button class="ghost" on.click={copy_link()}>
+        <Icon name={icons.link}/>"Copy a link to this puzzle"
+      </button>
+    </Desk>
+  }
+}
+
+// A few sets of three letters have no puzzle, but every pair has one.
+view Stubborn(letters: [Letter]) {
+  [first, .., last] = letters else return
+  pair = spell([first, last])
+
+  <main>
+    <p class="story" role="alert">"No slabs were found that fit {spell(letters)}."</p>
+    <p><a class="button primary" href="?initials={pair}">"Try {pair} instead"</a></p>
+  </main>
+}
+
+fn plate_for(cut: cutter.Cut) -> Plate {
+  Plate {
+    id: cut.monogram.spelling(),
+    title: cut.monogram.initials.map(initial => "{spell([initial.letter])}.").join(" "),
+    story: "These slabs were cut for these letters alone. There's just enough ink, and not a drop more.",
+    monogram: cut.monogram,
+    puzzle: cut.puzzle,
+  }
+}
+
+action copy_link() {
+  skip if running
+
+  if await Clipboard.write(window.location.href) {
+    toasts.show("The link is copied.", kind: :success)
+  } else {
+    toasts.show("This browser wouldn't copy it. Use the link in the address bar.", kind: :warning)
+  }
+}

@@ -1,0 +1,59 @@
+import test_tabs { BrowserTab, becomes_true, css, open_tab, role }
+import ./hands { draw }
+import ./rules/solver { shortest_answer }
+
+with test_tabs
+
+fn wait_for_slabs(tab: BrowserTab) {
+  expect becomes_true(20s, () => tab.is_visible(css("#board")))
+}
+
+test "a name becomes a puzzle, which can be solved" {
+  set_time_limit(2m)
+  tab = open_tab("/")
+  tab.click("Cut your own")
+  tab.type("Name or initials", "ada lovelace")
+  expect tab.is_visible(role(:img, "The letters AL"))
+  tab.click("Cut the slabs")
+  wait_for_slabs(tab)
+  expect tab.texts(css("h1")) == ["A. L."]
+
+  cut = cutter.cut([:a, :l]) else panic("there's no puzzle")
+  answer = shortest_answer(cut.puzzle) else panic("there's no answer")
+  draw(tab, answer.map(dot => (dot.x, dot.y)))
+  tab.click("Lift the slabs")
+  expect tab.is_visible("Cut another") and tab.texts(css(".tally")) == ["0/18"]
+}
+
+test "a friend who opens the link gets the same slabs" {
+  set_time_limit(2m)
+  tab = open_tab("/?initials=JSB")
+  wait_for_slabs(tab)
+  tab.click("Copy a link to this puzzle")
+  expect (tab.copied() else "").ends_with("/?initials=JSB")
+  friend = open_tab("/?initials=JSB", browser: "phone")
+  wait_for_slabs(friend)
+  expect friend.texts(css(".slabs li")) == tab.texts(css(".slabs li"))
+}
+
+test "the form says what's wrong with one letter, until it's changed" {
+  tab = open_tab("/?show=initials")
+  tab.type("Name or initials", "A")
+  tab.click("Cut the slabs")
+  expect tab.texts(role(:alert)) == ["A monogram needs two or three initials, from A to Z."]
+  tab.type("Name or initials", "AB")
+  expect tab.count(role(:alert)) == 0
+}
+
+test "a link with bad initials opens the form" {
+  expect open_tab("/?initials=42").texts(css("h1")) == ["Cut your own"]
+}
+
+test "three letters that have no puzzle lead to two that have" {
+  set_time_limit(2m)
+  tab = open_tab("/?initials=HAN")
+  expect becomes_true(20s, () => tab.is_visible("No slabs were found that fit HAN."))
+  tab.click("Try HN instead")
+  wait_for_slabs(tab)
+  expect tab.texts(css("h1")) == ["H. N."]
+}
