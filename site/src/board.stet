@@ -46,6 +46,7 @@ pub view Board(plate: Plate, game: play) {
 view Pen(game: play) {
   live watched = if game.aim is none { game.stroke.nib() } else { game.aim }
 
+  <ink.Pencil dots={game.pencil}/>
   if @watched is some(dot) { <ink.Ray from={dot} slabs={game.stroke.puzzle.slabs}/> }
   if game.aim is some(dot) { <ink.Aim at={dot}/> }
   if game.stroke.nib() is some(dot) { <ink.Nib at={dot}/> }

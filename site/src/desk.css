@@ -28,6 +28,7 @@ hgroup { grid-area: title }
 .buttons > :not(.primary) { background: #ffffff14; border: 1px solid #ffffff24 }
 .buttons > :not(.primary, :disabled):hover { background: #ffffff26 }
 
+.hint { color: var(--soft) }
 .onward { display: grid; grid-auto-rows: 2.8rem; margin-top: -0.4rem }
 
 .slabs { display: flex; flex-wrap: wrap; gap: 0.4rem; margin: 0.5rem 0 0; padding: 0; list-style: none }

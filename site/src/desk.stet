@@ -34,6 +34,9 @@ pub view Desk(plate: Plate, caption: Str, onward: view(), children: view(), on.s
       <div class="buttons">
         if @game.is_solved { <Ending game={@game}/> } else { <Tools game={@game}/> }
       </div>
+      if not @game.is_solved and not @game.pencil.is_empty() {
+        <p class="hint" role="status">{words.describe_hint(@game.pencil.size - 1)}</p>
+      }
       if @game.is_lifted { <div class="onward">onward()</div> }
       children()
     </section>
@@ -46,6 +49,9 @@ view Tools(game: play) {
   </button>
   <button disabled={game.stroke.dots.is_empty()} on.click={game.start_over()}>
     <Icon name={icons.eraser}/>"Start over"
+  </button>
+  <button disabled={not game.has_more_hints} on.click={game.hint()}>
+    <Icon name={icons.pencil}/>"Hint"
   </button>
 }
 

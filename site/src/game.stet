@@ -5,16 +5,21 @@ import ./pointer { dots_passed, nearest_dot }
 import ./rules/gestures
 import ./rules/grid { Dot }
 import ./rules/puzzle { Puzzle }
+import ./rules/solver { shortest_answer }
 import ./rules/stroke { Refusal, Stroke }
 
 // The pointer that holds the pen, where it was last, and the stroke as it found it.
 data Grip { pointer: Int, point: Point, dot: Dot, before: Stroke, is_tap: Bool = true }
+
+const steps_per_hint = 3
 
 pub helper play(puzzle: Puzzle, on.solve: List<Dot>) {
   pub var stroke = Stroke(puzzle)
   pub var refusal: Refusal? = none  // Why the latest move wasn't made.
   pub var aim: Dot? = none          // The dot that's being pointed at, while the pen isn't held.
   pub var is_lifted = false
+  pub var pencil = List<Dot>()  // As much of an answer as hints have given away.
+  pub var has_more_hints = true
   var grip: Grip? = none
   var history = undo.History<Stroke>.new()
 
@@ -75,6 +80,14 @@ pub helper play(puzzle: Puzzle, on.solve: List<Dot>) {
     if before.dots != @stroke.dots { @history.record(before) }
   }
 
+  // The first hint shows only where to start.
+  pub fn hint() {
+    answer = shortest_answer(puzzle) else panic("every puzzle has an answer")
+    shown = if @pencil.is_empty() { 1 } else { min(@pencil.size + steps_per_hint, answer.size) }
+    @pencil = answer[..shown]
+    @has_more_hints = shown < answer.size
+  }
+
   pub fn lift_or_lower() { @is_lifted = @is_solved and not @is_lifted }
 
   pub fn take_back() {
@@ -85,6 +98,11 @@ pub helper play(puzzle: Puzzle, on.solve: List<Dot>) {
   }
 
   pub fn start_over() {
+    if @is_solved {
+      @pencil.clear()
+      @has_more_hints = true
+    }
+
     let_go()
     @history.change(edit @stroke, it => it.keep(0))
     @is_lifted = false

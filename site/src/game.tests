@@ -125,3 +125,19 @@ test "each twin has the tint of the slab that made it, wherever it lands" {
   expect tab.attribute(css(".twin.tint-1"), "d") == "M160 0L120 40"
   expect tab.texts(css(".slabs .tint-1")) == ["1 right, 1 up"]
 }
+
+test "hints pencil in an answer bit by bit, and use no ink" {
+  tab = open_tab("/?plate=bare-paper")
+  tab.click("Hint")
+  expect tab.is_visible("An answer starts at the ringed dot.")
+  expect tab.count(css(".pencil circle[cx='0'][cy='200']")) == 1
+  tab.click("Hint")
+  expect tab.is_visible("The dashes show 3 steps of an answer, from the ringed dot.")
+  expect tab.attribute(css(".lead"), "d") == "M0 200L40 240L80 240L120 240"
+  for _ in 0..2 { tab.click("Hint") }
+  expect tab.is_disabled("Hint") and gauges(tab) == ["9 of 9 drops", "0 of 14 steps"]
+
+  draw(tab, [(0, 5), (1, 6), (3, 6), (4, 5), (4, 0)])
+  tab.click("Draw again")
+  expect tab.count(css(".pencil")) == 0 and tab.is_enabled("Hint")
+}

@@ -27,6 +27,11 @@ pub fn reveal_remark(stroke: Stroke) -> Text {
   "This scrawl is all that you wrote. The other {supplied} steps were a trick of the light."
 }
 
+pub fn describe_hint(steps: Int) -> Text {
+  if steps == 0 { return "An answer starts at the ringed dot." }
+  "The dashes show {steps} steps of an answer, from the ringed dot."
+}
+
 pub fn describe_shift(shift: Shift) -> Text {
   parts = [distance(shift.right, "left", "right"), distance(shift.down, "up", "down")]
   parts.filter(part => not part.is_empty()).join(", ")

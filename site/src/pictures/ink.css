@@ -15,4 +15,9 @@
 .beam { stroke-width: 1.6; stroke-dasharray: 0 5 }
 .landing { fill: var(--tint); fill-opacity: 0.1; stroke-opacity: 0.5; stroke-width: 0.8; stroke-dasharray: 4 4 }
 
+.pencil { fill: none; stroke: var(--ink); stroke-width: 2; stroke-dasharray: 3 5 }
+.pencil circle { transform-box: fill-box; transform-origin: center; animation: home-in 0.7s ease-out }
+.halo { stroke: #fff; stroke-width: 4.5 }
+
+@keyframes home-in { from { opacity: 0; transform: scale(4) } }
 @keyframes soak { from { opacity: 0 } }

@@ -46,6 +46,16 @@ pub view Nib(at: Dot) {
   </g>
 }
 
+pub view Pencil(dots: [Dot]) {
+  start = dots.first() else return
+
+  <g class="pencil">
+    <circle cx={start.x * pitch} cy={start.y * pitch} r="14"/>
+    <path class="halo" d={path_through(dots)}/>
+    <path class="lead" d={path_through(dots)}/>
+  </g>
+}
+
 pub view Aim(at: Dot) {
   <circle class="aim" cx={at.x * pitch} cy={at.y * pitch} r="10"/>
 }
