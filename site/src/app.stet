@@ -7,6 +7,7 @@ import widgets/toasts
 import ./answers
 import ./cabinet { Cabinet }
 import ./desk { Desk }
+import ./help { Help }
 import ./own { OrderForm, OwnPlate }
 import ./rules/monogram { initials_of, spell }
 import ./rules/plates
@@ -14,6 +15,8 @@ import ./rules/plates
 const config = site.Config { base: "./" }
 
 view Page() {
+  var shows_help = false
+
   <div class="room dark">
     <header>
       <p class="wordmark">"Written Under Calcite"</p>
@@ -26,9 +29,13 @@ view Page() {
         <a class="button ghost" href="?show=initials">
           <Icon name={icons.gem}/><span class="label">"Cut your own"</span>
         </a>
+        <button class="ghost" on.click={@shows_help = true}>
+          <Icon name={icons.circle_question_mark}/><span class="label">"How to play"</span>
+        </button>
       </nav>
     </header>
     <Screen/>
+    if @shows_help { <Help on.close={@shows_help = false}/> }
     <toasts.ToastList/>
   </div>
 }

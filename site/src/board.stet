@@ -18,13 +18,15 @@ pub view Board(plate: Plate, game: play) {
     <svg
       id="board"
       viewBox={@frame.view_box()}
-      role="img"
+      role="application"
+      tabindex="0"
       aria-label="A dotted page, with the monogram {plate.monogram.spelling()}"
       on.pointerdown={if event.button == 0 { game.press(event.id, point_of(event)) }}
       on.pointermove={game.move(event.id, point_of(event))}
       on.pointerup={game.release(event.id)}
       on.pointercancel={game.release(event.id)}
       on.pointerleave={game.leave()}
+      on.keydown.space.prevent={if not event.repeat { game.toggle_pen() }}
     >
       <CrystalFills/>
       <g>

@@ -1,7 +1,9 @@
 // One plate being played: its page, and the notes and buttons beside it.
 import icons { Icon }
+import widgets/shortcuts
 import ./board { Board }
 import ./game { play }
+import ./keys
 import ./pictures/crystal { ShiftArrow }
 import ./rules/grid { Dot }
 import ./rules/plates { Plate }
@@ -11,8 +13,19 @@ import ./words
 // `onward` is shown once the slabs have been lifted.
 pub view Desk(plate: Plate, caption: Str, onward: view(), children: view(), on.solve: List<Dot>) {
   live game = play(plate.puzzle, on.solve: on.solve(value))
+  var listener = shortcuts.Listener()
 
-  <main class="desk">
+  fn hear(event: KeyEvent) {
+    if @listener.press(event, keys.commands) is some(move) { keys.run(move, @game) }
+    // The desk has the focus at first, and Space has to work there as it does on the board.
+    if event.key == " " and event.target_is_self {
+      event.prevent_default()
+      Window.focus("board")
+      @game.toggle_pen()
+    }
+  }
+
+  <main class="desk" tabindex="-1" autofocus on.keydown={hear(event)}>
     <hgroup>
       <p class="caption">{caption}</p>
       <h1>{plate.title}</h1>

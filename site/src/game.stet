@@ -3,7 +3,7 @@ import extra/undo
 import ./pictures/shapes { Point }
 import ./pointer { dots_passed, nearest_dot }
 import ./rules/gestures
-import ./rules/grid { Dot }
+import ./rules/grid { Dot, Shift }
 import ./rules/puzzle { Puzzle }
 import ./rules/solver { shortest_answer }
 import ./rules/stroke { Refusal, Stroke }
@@ -12,6 +12,7 @@ import ./rules/stroke { Refusal, Stroke }
 data Grip { pointer: Int, point: Point, dot: Dot, before: Stroke, is_tap: Bool = true }
 
 const steps_per_hint = 3
+const first_aim = Dot(0, 0)  // This is the first letter's top left corner.
 
 pub helper play(puzzle: Puzzle, on.solve: List<Dot>) {
   pub var stroke = Stroke(puzzle)
@@ -60,6 +61,37 @@ pub helper play(puzzle: Puzzle, on.solve: List<Dot>) {
   }
 
   pub fn leave() { @aim = none }
+
+  // The keys move the aim until the pen is down, and then they move the pen.
+  pub fn step(shift: Shift) {
+    if @is_solved { return }
+    let_go()
+    nib = @stroke.nib() else return move_aim(shift)
+    before = copy @stroke
+    @aim = none
+    report(gestures.drag(edit @stroke, nib.moved(shift)))
+    remember(before)
+  }
+
+  pub fn toggle_pen() {
+    if @is_solved { return }
+    let_go()
+    before = copy @stroke
+    match before.dots.size {
+      0 => _ = @stroke.add(@aim else first_aim)
+      1 => @stroke.keep(0)
+      else => @stroke.turn_round()
+    }
+
+    @aim = if @stroke.dots.is_empty() { before.nib() } else { none }
+    @refusal = none
+    remember(before)
+  }
+
+  fn move_aim(shift: Shift) {
+    dot = @aim?.moved(shift) else first_aim
+    if puzzle.sheet.has(dot) { @aim = dot }
+  }
 
   fn point_at(dot: Dot) {
     @aim = if puzzle.sheet.has(dot) { dot } else { none }

@@ -1,0 +1,6 @@
+.help { width: min(36rem, 100vw - 2rem); max-width: none; background: #1a2730 }
+h2 { font-size: 1.7rem; font-weight: 400; outline: none }
+h3 { margin: 1.1rem 0 0.2rem }
+ol { margin: 0.7rem 0 0; font: 1.08rem/1.4 var(--font-heading) }
+b { color: var(--gold) }
+button { width: 100%; margin-top: 1rem }

@@ -1,0 +1,59 @@
+import test_tabs { BrowserTab, css, open_tab, role }
+import ./hands { gauges, hold, point, stroke_path }
+
+with test_tabs
+
+fn press_all(tab: BrowserTab, keys: Str) {
+  for key in keys.words() { tab.press(key) }
+}
+
+test "a plate can be solved and lifted from the keyboard alone" {
+  tab = open_tab("/")
+  press_all(tab, "up")
+  expect tab.count(css(".aim[cx='0'][cy='0']")) == 1
+  press_all(tab, "right space right right c down z left left left up up up right")
+  expect gauges(tab) == ["0 of 12 drops", "21 of 21 steps"]
+  press_all(tab, "left ctrl+z enter")
+  expect gauges(tab)[1] == "21 of 21 steps" and tab.count(css(".scrawl")) == 1
+}
+
+test "Space picks up a pen that hasn't drawn, and otherwise switches ends" {
+  tab = open_tab("/")
+  press_all(tab, "space space down space e space q")
+  expect stroke_path(tab) == "M40 0L0 40L-40 0"
+}
+
+test "neither the aim nor the pen can leave the page" {
+  tab = open_tab("/")
+  press_all(tab, "up up up up space up right")
+  expect stroke_path(tab) == "M0 -40L40 -40"
+}
+
+test "stepping back rubs out, and the buttons have keys" {
+  tab = open_tab("/")
+  press_all(tab, "space right right left")
+  expect stroke_path(tab) == "M0 0L40 0"
+  press_all(tab, "ctrl+z")
+  expect stroke_path(tab) == "M0 0L40 0L80 0"
+  press_all(tab, "r h")
+  expect gauges(tab)[0] == "12 of 12 drops" and tab.count(css(".pencil")) == 1
+}
+
+test "undoing in the middle of a drag ends that drag" {
+  tab = open_tab("/")
+  hold(tab, [(0, 0), (2, 0)])
+  tab.press("ctrl+z")
+  point(tab, 3, 0)
+  point(tab, 4, 1)
+  tab.pointer_up()
+  expect gauges(tab)[0] == "12 of 12 drops" and tab.is_disabled("Undo")
+}
+
+test "keys don't draw behind the help" {
+  tab = open_tab("/")
+  press_all(tab, "space right")
+  tab.click("How to play")
+  expect tab.count(role(:dialog)) == 1
+  press_all(tab, "right escape")
+  expect tab.count(role(:dialog)) == 0 and stroke_path(tab) == "M0 0L40 0"
+}
