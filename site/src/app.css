@@ -7,7 +7,10 @@ nav { display: flex; gap: 0.25rem }
 .tally { color: var(--gold); font-variant-numeric: tabular-nums }
 .alert { width: fit-content; margin: 0 auto 1rem }
 
-@media (max-width: 44rem) {
+@media (max-width: 50rem) {
+  .label { position: absolute; width: 1px; height: 1px; overflow: hidden; clip-path: inset(50%) }
+  nav { gap: 0 }
+  nav > * { min-width: 0; width: auto; padding-inline: 0.55rem }
   header { padding: 0.6rem 0.5rem 0.6rem 1rem }
-  .wordmark { font-size: 1.1rem }
+  .wordmark { font-size: clamp(0.85rem, 4.4vw, 1.4rem) }
 }

@@ -6,6 +6,7 @@ import site
 import widgets/toasts
 import ./answers
 import ./cabinet { Cabinet }
+import ./chimes { SoundButton }
 import ./desk { Desk }
 import ./help { Help }
 import ./own { OrderForm, OwnPlate }
@@ -32,6 +33,7 @@ view Page() {
         <button class="ghost" on.click={@shows_help = true}>
           <Icon name={icons.circle_question_mark}/><span class="label">"How to play"</span>
         </button>
+        <SoundButton/>
       </nav>
     </header>
     <Screen/>

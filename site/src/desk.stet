@@ -2,6 +2,7 @@
 import icons { Icon }
 import widgets/shortcuts
 import ./board { Board }
+import ./chimes { Chimes }
 import ./game { play }
 import ./keys
 import ./pictures/crystal { ShiftArrow }
@@ -17,6 +18,7 @@ pub view Desk(plate: Plate, caption: Str, onward: view(), children: view(), on.s
 
   fn hear(event: KeyEvent) {
     if @listener.press(event, keys.commands) is some(move) { keys.run(move, @game) }
+
     // The desk has the focus at first, and Space has to work there as it does on the board.
     if event.key == " " and event.target_is_self {
       event.prevent_default()
@@ -53,6 +55,7 @@ pub view Desk(plate: Plate, caption: Str, onward: view(), children: view(), on.s
       if @game.is_lifted { <div class="onward">onward()</div> }
       children()
     </section>
+    <Chimes game={@game}/>
   </main>
 }
 
