@@ -1,4 +1,4 @@
-import test_tabs { css, open_tab, role }
+import test_tabs { css, open_blank_tab, open_tab, role }
 import ./hands { draw, gauges, solve_first_plate }
 import ./rules/plates
 import ./rules/solver { shortest_answer }
@@ -82,4 +82,19 @@ test "the whole game can be played through" {
   expect tab.count(css(".scrawl")) == 18 and tab.texts(css(".tally")) == ["18/18"]
   tab.visit("/")
   expect tab.is_visible("Every plate is solved, and not one of them says what it seems to.")
+}
+
+test "each screen fits a small phone, and opens at its top" {
+  tab = open_blank_tab()
+  tab.resize(320, 600)
+  for address in ["/", "/?plate=bragg", "/?show=cabinet", "/?show=initials"] {
+    tab.visit(address)
+    expect not tab.overflows_horizontally(css("html, header, main"))
+    expect tab.bounding_box(css("header")).y == 0.0
+  }
+}
+
+test "random use doesn't break the page" {
+  set_time_limit(3m)
+  open_tab("/").run_random_steps(80)
 }

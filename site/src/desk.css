@@ -8,6 +8,7 @@
 }
 
 hgroup { grid-area: title }
+h1 { outline: none }
 .page { grid-area: page }
 .notes { grid-area: notes; display: flex; flex-direction: column; gap: 1.4rem }
 
@@ -58,4 +59,6 @@ hgroup { grid-area: title }
   .gauges { grid-template-columns: 1fr 1fr }
   .marks { gap: 1px; height: 0.5rem }
   .remark { font-size: 1rem }
+  .legend { order: 1 }
+  .onward { margin-top: 0 }
 }

@@ -18,19 +18,18 @@ pub view Desk(plate: Plate, caption: Str, onward: view(), children: view(), on.s
 
   fn hear(event: KeyEvent) {
     if @listener.press(event, keys.commands) is some(move) { keys.run(move, @game) }
-
-    // The desk has the focus at first, and Space has to work there as it does on the board.
-    if event.key == " " and event.target_is_self {
-      event.prevent_default()
-      Window.focus("board")
-      @game.toggle_pen()
-    }
   }
 
-  <main class="desk" tabindex="-1" autofocus on.keydown={hear(event)}>
+  // The title has the focus at first, and Space has to work there as it does on the board.
+  fn take_up_pen() {
+    Window.focus("board")
+    @game.toggle_pen()
+  }
+
+  <main class="desk" on.keydown={hear(event)}>
     <hgroup>
       <p class="caption">{caption}</p>
-      <h1>{plate.title}</h1>
+      <h1 tabindex="-1" autofocus on.keydown.space.prevent={take_up_pen()}>{plate.title}</h1>
       <p class="story">{plate.story}</p>
     </hgroup>
     <div class="page"><Board plate={plate} game={@game}/></div>
@@ -110,7 +109,7 @@ view Gauge(label: Str, unit: Literal, amount: Int, total: Int, scale: Int) {
 }
 
 view SlabList(slabs: [Slab]) {
-  <div>
+  <div class="legend">
     <h2 class="caption">"Twins land"</h2>
     <ul class="slabs">
       for i, slab in slabs key i {
