@@ -69,7 +69,7 @@ pub helper play(puzzle: Puzzle, on.solve: List<Dot>) {
     nib = @stroke.nib() else return move_aim(shift)
     before = copy @stroke
     @aim = none
-    report(gestures.drag(edit @stroke, nib.moved(shift)))
+    report(gestures.step(edit @stroke, nib.moved(shift)))
     remember(before)
   }
 

@@ -1,5 +1,5 @@
 import test_tabs { BrowserTab, css, open_tab, role }
-import ./hands { gauges, hold, point, stroke_path }
+import ./hands { gauges, hold, point, status, stroke_path }
 
 with test_tabs
 
@@ -56,4 +56,10 @@ test "keys don't draw behind the help" {
   expect tab.count(role(:dialog)) == 1
   press_all(tab, "right escape")
   expect tab.count(role(:dialog)) == 0 and stroke_path(tab) == "M0 0L40 0"
+}
+
+test "a step can't be inked twice" {
+  tab = open_tab("/")
+  press_all(tab, "space right z up right")
+  expect status(tab) == "That step has ink on it already." and gauges(tab)[0] == "9 of 12 drops"
 }

@@ -10,6 +10,8 @@ pub fn remark(stroke: Stroke, refusal: Refusal?) -> Text {
     "The figure is whole: {stroke.puzzle.figure.size} steps from {stroke.segments().size} drops of ink."
   } else if refusal == :too_far {
     "One stroke only. Carry on from either end of your line."
+  } else if refusal == :already_inked {
+    "That step has ink on it already."
   } else if not sight.strays.is_empty() {
     strays = sight.strays.size.with_noun("stray", "strays")
     "{strays} outside the figure. Drag back along your line, or undo."

@@ -1,6 +1,6 @@
 // What a press or a drag means for the stroke. Where one could mean two things, it's taken to mean
 // drawing more of the figure.
-import ./grid { Dot, line, segments_along }
+import ./grid { Dot, Segment, is_unbroken, line, segments_along }
 import ./stroke { Refusal, Stroke }
 
 // A hand that's backing up may skip a dot or two.
@@ -54,14 +54,44 @@ pub fn join_taps(edit stroke: Stroke, before: Stroke) {
 }
 
 pub fn drag(edit stroke: Stroke, dot: Dot) -> Refusal? {
+  mend_slip(edit stroke, dot)
   nib = stroke.nib() else return stroke.add(dot)
   if open_route(stroke, nib, dot) is some(route) { return follow(edit stroke, route) }
-  if stroke.dots.find_last_where(other => other == dot) is some(position)
-      and stroke.dots.size - 1 - position <= backtrack_reach {
-    stroke.keep(position + 1)
-    return none
-  }
+  if back_up(edit stroke, dot, backtrack_reach) { return none }
 
   // A hand that has wandered off doesn't pull a long stray after it.
-  if nib.is_beside(dot) { stroke.add(dot) } else { none }
+  if not nib.is_beside(dot) { return none }
+  follow(edit stroke, round_corner(stroke, nib, dot) else [nib, dot])
+}
+
+// A key means just what it says, so nothing is guessed.
+pub fn step(edit stroke: Stroke, dot: Dot) -> Refusal? {
+  if back_up(edit stroke, dot, 1) { none } else { stroke.add(dot) }
+}
+
+// Rubs out as far as this dot, if that's no more than `reach` steps.
+fn back_up(edit stroke: Stroke, dot: Dot, reach: Int) -> Bool {
+  position = stroke.dots.find_last_where(other => other == dot) else return false
+  if stroke.dots.size - 1 - position > reach { return false }
+  stroke.keep(position + 1)
+  true
+}
+
+// A hand that brushed a dot off the figure, on its way to the next one, didn't mean to.
+fn mend_slip(edit stroke: Stroke, dot: Dot) {
+  [.., before, nib] = copy stroke.dots else return
+  has_slipped = not stroke.puzzle.figure.has(Segment.between(before, nib))
+  if has_slipped and before.is_beside(dot) and is_open(stroke, [before, dot]) {
+    stroke.keep(stroke.dots.size - 1)
+  }
+}
+
+// Nor did one that cut across a square corner of the figure.
+fn round_corner(stroke: Stroke, nib: Dot, dot: Dot) -> List<Dot>? {
+  for corner in [Dot(nib.x, dot.y), Dot(dot.x, nib.y)] {
+    route: List<Dot> = [nib, corner, dot]
+    if is_unbroken(route) and is_open(stroke, route) { return route }
+  }
+
+  none
 }

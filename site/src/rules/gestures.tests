@@ -61,3 +61,32 @@ test "a drag makes a stray only beside the nib" {
   expect dragged(drawn([(0, 0)]), 1, 1) == ends([(0, 0), (1, 1)])
   expect dragged(drawn([(0, 0)]), 2, 2) == ends([(0, 0)])
 }
+
+test "a drag that cuts a corner goes round it, but a key doesn't" {
+  var stroke = drawn([(0, 0), (1, 0)])
+  expect dragged(stroke, 2, 1) == ends([(0, 0), (2, 0), (2, 1)])
+  expect step(edit stroke, Dot(2, 1)) is none
+  expect stroke.dots == [Dot(0, 0), Dot(1, 0), Dot(2, 1)]
+}
+
+test "a slip off the figure is mended when the hand comes back to it" {
+  expect dragged(drawn([(0, 0), (1, 0), (1, 1)]), 2, 0) == ends([(0, 0), (2, 0)])
+}
+
+type Gesture = press | drag | step
+type Place = Int where -2 <= it <= 4
+
+test "a gesture that isn't refused ends where it was aimed" (moves: List<(Gesture, Place, Place)>) {
+  var stroke = drawn([])
+  for (gesture, x, y) in moves {
+    before = copy stroke.dots
+    refusal = match gesture {
+      :press => press(edit stroke, Dot(x, y))
+      :drag => drag(edit stroke, Dot(x, y))
+      :step => step(edit stroke, Dot(x, y))
+    }
+
+    has_wandered = gesture == :drag and stroke.dots == before
+    expect refusal is not none or has_wandered or stroke.nib() == Dot(x, y)
+  }
+}
