@@ -6,6 +6,7 @@
 }
 
 svg { display: block; width: 100%; overflow: visible; cursor: crosshair; touch-action: none; user-select: none }
+svg:focus:not(:focus-visible) { outline: none }
 svg > :global(*) { pointer-events: none }
 
 /* Once the figure is whole, the ink swells to fill it, and the twins can't be told from the stroke. */

@@ -45,6 +45,11 @@ h1 { outline: none }
   clip-path: polygon(0.5rem 0, 100% 0, calc(100% - 0.5rem) 100%, 0 100%);
 }
 
+@media (max-height: 46rem) {
+  .desk { row-gap: 1rem; padding-bottom: 1rem }
+  .notes, .gauges { gap: 0.8rem }
+}
+
 @media (max-width: 44rem), (max-aspect-ratio: 1) {
   .desk {
     grid-template: "title" "page" "notes" / minmax(0, max(60dvh, 22rem));
