@@ -19,14 +19,17 @@ pub helper play(puzzle: Puzzle, on.solve: List<Dot>) {
   pub var refusal: Refusal? = none  // Why the latest move wasn't made.
   pub var aim: Dot? = none          // The dot that's being pointed at, while the pen isn't held.
   pub var is_lifted = false
-  pub var pencil = List<Dot>()  // As much of an answer as hints have given away.
-  pub var has_more_hints = true
+  var hinted_dots = 0
   var grip: Grip? = none
   var history = undo.History<Stroke>.new()
 
   pub live sight = @stroke.sight()
   pub live is_solved = @stroke.is_solved()
   pub live can_undo = @history.can_undo()
+
+  live answer = shortest_answer(puzzle) else panic("every puzzle has an answer")
+  pub live pencil: List<Dot> = @answer[..@hinted_dots]
+  pub live has_more_hints = @hinted_dots < @answer.size
 
   pub fn press(pointer: Int, point: Point) {
     // A second finger mustn't take the pen from the first.
@@ -114,10 +117,11 @@ pub helper play(puzzle: Puzzle, on.solve: List<Dot>) {
 
   // The first hint shows only where to start.
   pub fn hint() {
-    answer = shortest_answer(puzzle) else panic("every puzzle has an answer")
-    shown = if @pencil.is_empty() { 1 } else { min(@pencil.size + steps_per_hint, answer.size) }
-    @pencil = answer[..shown]
-    @has_more_hints = shown < answer.size
+    @hinted_dots = if @hinted_dots == 0 {
+      1
+    } else {
+      min(@hinted_dots + steps_per_hint, @answer.size)
+    }
   }
 
   pub fn lift_or_lower() { @is_lifted = @is_solved and not @is_lifted }
@@ -130,11 +134,7 @@ pub helper play(puzzle: Puzzle, on.solve: List<Dot>) {
   }
 
   pub fn start_over() {
-    if @is_solved {
-      @pencil.clear()
-      @has_more_hints = true
-    }
-
+    if @is_solved { @hinted_dots = 0 }
     let_go()
     @history.change(edit @stroke, it => it.keep(0))
     @is_lifted = false

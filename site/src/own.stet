@@ -29,7 +29,7 @@ pub view OrderForm() {
         "Your initials are woven into a monogram, and slabs are cut to fit it. Solve it yourself, or send one to a friend."
       </p>
     </hgroup>
-    <Proof letters={initials_of(@name) else [:a, :b, :c]} is_sample={initials_of(@name) is none}/>
+    <Preview letters={initials_of(@name) else [:a, :b, :c]} is_sample={initials_of(@name) is none}/>
     <form on.submit={order()}>
       <label>
         "Name or initials"
@@ -50,7 +50,7 @@ pub view OrderForm() {
 }
 
 // The letters side by side, before they're woven.
-view Proof(letters: [Letter], is_sample: Bool) {
+view Preview(letters: [Letter], is_sample: Bool) {
   live initials =
     List.filled_by(letters.size, i => Initial(letters[i], 6 * i - 3 * letters.size + 1, 0))
 
