@@ -1,4 +1,4 @@
-import test_tabs { css, open_tab }
+import test_tabs { becomes_true, css, open_tab }
 import ./hands { draw, gauges, hold, point, solve_first_plate, status, stroke_path, tap }
 
 with test_tabs
@@ -10,12 +10,14 @@ test "a line under the slab has a twin, and the part outside has none" {
   expect stroke_path(tab) == "M160 80L120 120L160 160"
   expect tab.attribute(css(".twin"), "d") == "M160 200L120 240"
   expect gauges(tab) == ["10 of 12 drops", "3 of 21 steps"]
+  expect tab.count(css(".of-drops .full")) == 10 and tab.count(css(".of-steps .full")) == 3
 }
 
 test "pointing at a dot under a slab shows where its twin would land" {
   tab = open_tab("/")
   point(tab, 2, 1)
   expect tab.attribute(css(".beam"), "d") == "M80 40L80 160"
+  expect tab.attribute(css(".landing"), "transform") == "translate(0 120)"
   point(tab, 2, 5)
   expect tab.count(css(".ray")) == 0
 }
@@ -105,7 +107,14 @@ test "lifting the slabs leaves only the scrawl, and lowering them brings the fig
   expect tab.count(css(".crystal.lifted")) == 1 and tab.count(css(".scrawl")) == 1
   expect status(tab)
     == "This scrawl is all that you wrote. The other 9 steps were a trick of the light."
+  expect becomes_true(5s, () => not tab.is_visible(css(".twins")))
+
+  // The stroke's last step goes up from (0, 1) to (0, 0).
+  expect (tab.attribute(css(".scrawl path:first-child"), "d") else "").ends_with(
+    "Q2.1 40.0 1.1 20.0L0.0 0.0"
+  )
   tab.click("Lower the slabs")
+  expect becomes_true(5s, () => tab.is_visible(css(".twins")))
   expect tab.count(css(".lifted, .scrawl")) == 0 and tab.count(css(".twin")) == 12
 }
 
@@ -140,4 +149,10 @@ test "hints pencil in an answer bit by bit, and use no ink" {
   draw(tab, [(0, 5), (1, 6), (3, 6), (4, 5), (4, 0)])
   tab.click("Draw again")
   expect tab.count(css(".pencil")) == 0 and tab.is_enabled("Hint")
+}
+
+test "a hand that slides back after the last step doesn't undo it" {
+  tab = open_tab("/?plate=two-crystals")
+  draw(tab, [(0, 0), (0, 2), (4, 2), (4, 6), (4, 5)])
+  expect gauges(tab) == ["0 of 10 drops", "16 of 16 steps"]
 }
