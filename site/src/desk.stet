@@ -78,7 +78,7 @@ view Ending(game: play) {
       <Icon name={icons.arrow_up_from_line}/>"Lift the slabs"
     }
   </button>
-  <button on.click={game.start_over()}><Icon name={icons.eraser}/>"Draw again"</button>
+  <button on.click={keys.run(:start_over, game)}><Icon name={icons.eraser}/>"Draw again"</button>
 }
 
 // Both gauges have the same scale, which shows how short of ink the player is.

@@ -21,14 +21,12 @@ pub const commands: List<Command<Move>> = [
 
 pub fn run(move: Move, game: play) {
   match move {
-    :step(shift) => {
-      game.step(shift)
-
-      // Space reaches the pen only while the page has the focus.
-      if not game.is_solved { Window.focus("board") }
-    }
+    :step(shift) => game.step(shift)
     :undo => game.take_back()
     :start_over => game.start_over()
     :hint => game.hint()
   }
+
+  // Space reaches the pen only while the board has the focus.
+  if not game.is_solved { Window.focus("board") }
 }

@@ -1,5 +1,5 @@
 import test_tabs { BrowserTab, css, open_tab, role }
-import ./hands { gauges, hold, point, status, stroke_path }
+import ./hands { draw, gauges, hold, point, solve_first_plate, status, stroke_path }
 
 with test_tabs
 
@@ -62,4 +62,19 @@ test "a step can't be inked twice" {
   tab = open_tab("/")
   press_all(tab, "space right z up right")
   expect status(tab) == "That step has ink on it already." and gauges(tab)[0] == "9 of 12 drops"
+}
+
+test "keys still work after a button has disabled or removed itself" {
+  tab = open_tab("/")
+  draw(tab, [(0, 0), (1, 0)])
+  tab.click("Start over")
+  press_all(tab, "ctrl+z")
+  expect stroke_path(tab) == "M0 0L40 0"
+  tab.click("Undo")
+  press_all(tab, "h")
+  expect tab.count(css(".pencil")) == 1
+  solve_first_plate(tab)
+  tab.click("Draw again")
+  press_all(tab, "space down")
+  expect stroke_path(tab) == "M0 0L0 40"
 }
