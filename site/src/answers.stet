@@ -18,7 +18,7 @@ pub fn save(plate: Plate, dots: [Dot]) {
 // A saved stroke is judged afresh, since it may have been edited, or drawn for an older plate.
 pub fn find(plate: Plate) -> Stroke? {
   pairs = try @saved.value.by_plate.get(plate.id)
-  stroke = try Stroke.through(plate.puzzle, pairs.map(((x, y)) => Dot(x, y)))
+  stroke = try Stroke.through(plate.puzzle(), pairs.map(((x, y)) => Dot(x, y)))
   if stroke.is_solved() { stroke } else { none }
 }
 

@@ -73,7 +73,7 @@ test "the whole game can be played through" {
   tab = open_tab("/")
   for i, plate in plates.all {
     expect tab.texts(css("h1")) == [plate.title]
-    answer = shortest_answer(plate.puzzle) else panic("there's no answer")
+    answer = shortest_answer(plate.puzzle()) else panic("there's no answer")
     draw(tab, answer.map(dot => (dot.x, dot.y)))
     tab.click("Lift the slabs")
     tab.click(if i < 17 { "Next plate" } else { "See your scrawls" })

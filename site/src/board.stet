@@ -8,7 +8,8 @@ import ./pictures/shapes { Frame, Point, spots }
 import ./rules/plates { Plate }
 
 pub view Board(plate: Plate, game: play) {
-  live frame = Frame.around(plate.puzzle.sheet)
+  live sheet = plate.puzzle().sheet
+  live frame = Frame.around(@sheet)
 
   fn point_of(event: PointerEvent) -> Point {
     @frame.point(event.x / event.width, event.y / event.height)
@@ -30,12 +31,12 @@ pub view Board(plate: Plate, game: play) {
     >
       <CrystalFills/>
       <g>
-        for i, slab in plate.puzzle.slabs key i {
+        for i, slab in plate.slabs key i {
           <Crystal slab={slab} tint={i} is_lifted={game.is_lifted}/>
         }
       </g>
       <g class="figure"><Lettering monogram={plate.monogram}/></g>
-      <path class="dots" d={spots(plate.puzzle.sheet.dots())}/>
+      <path class="dots" d={spots(@sheet.dots())}/>
       <g class="twins"><ink.Twins stroke={game.stroke} sight={game.sight}/></g>
       <g class="line"><ink.Line dots={game.stroke.dots}/></g>
       <ink.Strays sight={game.sight}/>

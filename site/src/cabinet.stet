@@ -27,9 +27,9 @@ view Specimen(plate: Plate, number: Int) {
   live answer = answers.find(plate)
 
   <a href="?plate={plate.id}" class.solved={@answer is not none}>
-    <svg viewBox={Frame.around(plate.puzzle.sheet).view_box()} aria-hidden="true">
+    <svg viewBox={Frame.around(plate.puzzle().sheet).view_box()} aria-hidden="true">
       <g class="figure">
-        for i, slab in plate.puzzle.slabs key i {
+        for i, slab in plate.slabs key i {
           <path class="slab tint-{i}" d={polygon(outline(slab))}/>
         }
         <Lettering monogram={plate.monogram}/>
@@ -38,7 +38,7 @@ view Specimen(plate: Plate, number: Int) {
     </svg>
     <b>"{number}. {plate.title}"</b>
     <small>
-      if @answer is none { {plate.puzzle.slabs.size.with_noun("slab", "slabs")} } else { "Solved" }
+      if @answer is none { {plate.slabs.size.with_noun("slab", "slabs")} } else { "Solved" }
     </small>
   </a>
 }

@@ -13,7 +13,7 @@ import ./words
 
 // `onward` is shown once the slabs have been lifted.
 pub view Desk(plate: Plate, caption: Str, onward: view(), children: view(), on.solve: List<Dot>) {
-  live game = play(plate.puzzle, on.solve: on.solve(value))
+  live game = play(plate.puzzle(), on.solve: on.solve(value))
   var listener = shortcuts.Listener()
 
   fn hear(event: KeyEvent) {
@@ -35,7 +35,7 @@ pub view Desk(plate: Plate, caption: Str, onward: view(), children: view(), on.s
     <div class="page"><Board plate={plate} game={@game}/></div>
     <section class="notes" aria-label="Progress">
       <Gauges game={@game}/>
-      <SlabList slabs={plate.puzzle.slabs}/>
+      <SlabList slabs={plate.slabs}/>
       <p class="remark" class.amiss={not @game.sight.strays.is_empty()} role="status">
         {
           if @game.is_lifted {

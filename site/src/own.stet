@@ -110,7 +110,8 @@ fn plate_for(cut: cutter.Cut) -> Plate {
     title: cut.monogram.initials.map(initial => "{spell([initial.letter])}.").join(" "),
     story: "These slabs were cut for these letters alone. There's just enough ink, and not a drop more.",
     monogram: cut.monogram,
-    puzzle: cut.puzzle,
+    slabs: cut.puzzle.slabs,
+    ink: cut.puzzle.ink,
   }
 }
 

@@ -7,7 +7,20 @@ import ./puzzle { Puzzle }
 import ./slab { Slab }
 
 // The id is in the plate's address, and its answer is saved under it.
-pub data Plate { key id: Text, title: Text, story: Text, monogram: Monogram, puzzle: Puzzle }
+pub data Plate {
+  key id: Text,
+  title: Text,
+  story: Text,
+  monogram: Monogram,
+  slabs: List<Slab>,
+  ink: Size,
+}
+
+// This isn't a field, because plates are constants, and the prover can't look into a constant's
+// Set.
+pub fn Plate.puzzle(self) -> Puzzle {
+  Puzzle.of(@monogram.figure(), @slabs, @ink) else panic("a plate's slabs overlap")
+}
 
 pub fn Plate.new(
   id: Str,
@@ -17,9 +30,7 @@ pub fn Plate.new(
   slabs: [Slab],
   ink: Size,
 ) -> Plate {
-  monogram = Monogram { initials }
-  puzzle = Puzzle.of(monogram.figure(), slabs, ink) else panic("a plate's slabs overlap")
-  Plate { id, title, story, monogram, puzzle }
+  Plate { id, title, story, monogram: Monogram { initials }, slabs, ink }
 }
 
 // A slab with these corners.

@@ -32,6 +32,8 @@ fn widened(span: Span, extra: Int) -> Span {
 
 // The page is a square, with a margin round the figure, and room for every slab and every twin.
 pub fn sheet_for(figure: Set<Segment>, slabs: [Slab]) -> Sheet {
+  claim every slab in slabs { result.has_twins_of(slab) }
+
   var sheet = Sheet { x: Span.only(0), y: Span.only(0) }
   for segment in figure {
     for end in [segment.from, segment.to] {
@@ -39,7 +41,9 @@ pub fn sheet_for(figure: Set<Segment>, slabs: [Slab]) -> Sheet {
     }
   }
 
-  for slab in slabs {
+  for done, slab in slabs {
+    invariant every earlier in slabs[..done] { sheet.has_twins_of(earlier) }
+
     (first, last) = (Dot(slab.x.low, slab.y.low), Dot(slab.x.high, slab.y.high))
     sheet = sheet.including(first).including(first.moved(slab.shift))
     sheet = sheet.including(last).including(last.moved(slab.shift))
