@@ -1,7 +1,11 @@
-import ./monogram { spell }
+// A shared link holds only its initials, so these tests pin the puzzles that they open. If a pin
+// fails, links that people have already sent would open something else: mend the code, not the pin.
+import codec
+import sha256 { sha256 }
+import ./monogram { initials_of, spell }
 import ./stroke { Stroke }
 
-fn expect_fair_puzzle(letters: [Letter]) {
+fn fair_cut(letters: [Letter]) -> Cut {
   Cut { monogram, puzzle } = cut(letters) else panic("there's no puzzle for {spell(letters)}")
   expect monogram.spelling() == spell(letters) and puzzle.figure == monogram.figure()
   expect 4 * puzzle.ink <= 3 * puzzle.figure.size
@@ -10,19 +14,71 @@ fn expect_fair_puzzle(letters: [Letter]) {
   answer = shortest_answer(puzzle) else panic("{spell(letters)} has no answer")
   stroke = Stroke.through(puzzle, answer) else panic("the answer can't be drawn")
   expect stroke.is_solved() and stroke.ink_left() == 0
+  Cut { monogram, puzzle }
 }
 
-test "every pair of initials gets a puzzle that can be solved" {
-  set_time_limit(10m)
-  for first in Letter.all {
-    for second in Letter.all { expect_fair_puzzle([first, second]) }
+// Where the letters stand, the ink, and each slab's spans and shift.
+fn describe(made: Cut) -> List<Text> {
+  places = made.monogram.initials.map(each => "{each.letter.name} at {each.at.x} {each.at.y}")
+  var lines: List<Text> = ["{places.join(", ")}, {made.puzzle.ink} drops"]
+  for slab in made.puzzle.slabs {
+    spans = [slab.x, slab.y, slab.sum, slab.difference].map(span => "{span.low}..{span.high}")
+    lines.push("{spans.join(" ")} by {slab.shift.right} {slab.shift.down}")
   }
+
+  lines
+}
+
+// Stands for all of that, and for every segment of each figure.
+fn fingerprint(cuts: [Cut]) -> Text {
+  var lines = List<Text>()
+  for made in cuts {
+    steps = made.puzzle.figure.keys().map(s => "{s.from.x} {s.from.y} {s.to.x} {s.to.y}")
+    lines.append(describe(made) + steps.sorted())
+  }
+
+  codec.hex(sha256(lines.join("\n"))[..4])
+}
+
+// Each is for the 26 pairs that begin with one letter.
+const pair_fingerprints = """
+  a:b293c7ef b:acdb8803 c:a5feb0a9 d:18b7ef69 e:bae0e676 f:3e17746f g:99370510
+  h:f49ac6c8 i:1ce98b95 j:8a1d179d k:3e9f5041 l:9a9a061b m:2fffd2d5 n:678d467e
+  o:9f686673 p:62ffd018 q:a96628b4 r:e71d7b8e s:bfd1ae20 t:ee690265 u:8217a4d3
+  v:47cd9a32 w:a3e3edee x:d6d148c1 y:bc4230af z:10164bfb
+  """
+
+test "every pair of initials gets a puzzle that can be solved, and the one that it always has" {
+  set_time_limit(10m)
+  found = Letter.all.map(first => {
+    "{first.name}:{fingerprint(Letter.all.map(second => fair_cut([first, second])))}"
+  })
+
+  expect found.join(" ") == pair_fingerprints.words().list().join(" ")
 }
 
 test "so do some sets of three" {
   set_time_limit(2m)
-  var rng = random.new(1669)
-  for _ in 0..20 { expect_fair_puzzle(rng.sample(Letter.all, 3)) }
+  var rng = random.new(1669), cuts = List<Cut>()
+  for _ in 0..20 { cuts.push(fair_cut(rng.sample(Letter.all, 3))) }
+
+  expect fingerprint(cuts) == "3df7b9c0"
+}
+
+test "and so do sets of three that repeat a letter" {
+  set_time_limit(2m)
+  names = ["AAA", "III", "JJS", "JRR", "MOM", "XXX"]
+  cuts = names.map(name => fair_cut(initials_of(name) else panic("those aren't initials")))
+  expect fingerprint(cuts) == "1d3f8a0c"
+}
+
+test "the link for AL opens just this puzzle" {
+  expect describe(fair_cut([:a, :l])) == [
+    "a at 0 0, l at 4 2, 13 drops",
+    "3..8 1..5 6..12 0..7 by -4 2",
+    "0..4 -1..3 -1..3 -3..5 by -1 1",
+    "3..9 6..9 9..18 -6..2 by -4 -4",
+  ]
 }
 
 expect cut([]) is none
