@@ -39,6 +39,11 @@ pub fn cut(letters: [Letter], seed: Int = 0) -> Cut? {
   none
 }
 
+// Stet promises that `below` gives the same numbers in each release, but not that `choice` does.
+fn pick<T: Copy>(items: [T], edit rng: Rng) -> T? {
+  if items.is_empty() { none } else { items[rng.below(items.size)] }
+}
+
 fn scribble(take free: List<Segment>, ink: Int, edit rng: Rng) -> List<Segment> {
   start = free[rng.below(free.size)].from
   var drawn = List<Segment>()
@@ -47,7 +52,8 @@ fn scribble(take free: List<Segment>, ink: Int, edit rng: Rng) -> List<Segment> 
   for _ in 0..2 {
     var nib = start
     while drawn.size < ink {
-      next = rng.choice(free.filter(segment => segment.from == nib or segment.to == nib)) else break
+      touching = free.filter(segment => segment.from == nib or segment.to == nib)
+      next = pick(touching, edit rng) else break
       nib = if next.from == nib { next.to } else { next.from }
       free.retain(segment => segment != next)
       drawn.push(next)
@@ -113,7 +119,7 @@ fn Sketch.grow(self, take slabs: List<Slab>, edit rng: Rng) -> List<Slab> {
   for _ in 0..8 {
     for i in 0..slabs.size {
       larger = enlargements(slabs[i], sheet).filter(slab => @allows(slab, slabs))
-      slabs[i] = rng.choice(larger) else continue
+      slabs[i] = pick(larger, edit rng) else continue
     }
   }
 
