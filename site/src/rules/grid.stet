@@ -16,6 +16,8 @@ pub fn Dot.shift_to(self, other: Dot) -> Shift { Shift(other.x - @x, other.y - @
 
 // Each dot has eight neighbors, as a king does in chess.
 pub fn Dot.is_beside(self, other: Dot) -> Bool {
+  claim result == (max((other.x - @x).abs(), (other.y - @y).abs()) == 1)
+
   self != other and -1 <= other.x - @x <= 1 and -1 <= other.y - @y <= 1
 }
 

@@ -7,6 +7,8 @@ pub data Sheet { x: Span, y: Span }
 
 pub fn Sheet.has(self, dot: Dot) -> Bool { @x.has(dot.x) and @y.has(dot.y) }
 
+spec fn Sheet.holds(self, segment: Segment) -> Bool { @has(segment.from) and @has(segment.to) }
+
 pub fn Sheet.dots(self) -> List<Dot> {
   var dots = List<Dot>()
   for y in @y.low..=@y.high {
@@ -18,6 +20,10 @@ pub fn Sheet.dots(self) -> List<Dot> {
 
 fn Sheet.including(self, dot: Dot) -> Sheet {
   Sheet { x: @x.including(dot.x), y: @y.including(dot.y) }
+}
+
+fn Sheet.surrounding(self, dot: Dot) -> Sheet {
+  @including(Dot(dot.x - 1, dot.y - 1)).including(Dot(dot.x + 1, dot.y + 1))
 }
 
 // Adds dots to both ends of the shorter way.
@@ -32,17 +38,20 @@ fn widened(span: Span, extra: Int) -> Span {
 
 // The page is a square, with a margin round the figure, and room for every slab and every twin.
 pub fn sheet_for(figure: Set<Segment>, slabs: [Slab]) -> Sheet {
-  claim every slab in slabs { result.has_twins_of(slab) }
+  claim every segment in figure { result.holds(segment) }
+  claim every slab in slabs { result.has_room_for(slab) and result.has_twins_of(slab) }
 
   var sheet = Sheet { x: Span.only(0), y: Span.only(0) }
   for segment in figure {
-    for end in [segment.from, segment.to] {
-      sheet = sheet.including(Dot(end.x - 1, end.y - 1)).including(Dot(end.x + 1, end.y + 1))
-    }
+    invariant every earlier in figure { _rest.has(earlier) or sheet.holds(earlier) }
+
+    sheet = sheet.surrounding(segment.from).surrounding(segment.to)
   }
 
   for done, slab in slabs {
-    invariant every earlier in slabs[..done] { sheet.has_twins_of(earlier) }
+    invariant every earlier in slabs[..done] {
+      sheet.has_room_for(earlier) and sheet.has_twins_of(earlier)
+    }
 
     (first, last) = (Dot(slab.x.low, slab.y.low), Dot(slab.x.high, slab.y.high))
     sheet = sheet.including(first).including(first.moved(slab.shift))
@@ -50,6 +59,10 @@ pub fn sheet_for(figure: Set<Segment>, slabs: [Slab]) -> Sheet {
   }
 
   sheet.squared()
+}
+
+spec fn Sheet.has_room_for(self, slab: Slab) -> Bool {
+  @has(Dot(slab.x.low, slab.y.low)) and @has(Dot(slab.x.high, slab.y.high))
 }
 
 pub fn Sheet.has_twins_of(self, slab: Slab) -> Bool {
@@ -64,11 +77,29 @@ pub type Puzzle {
   pub readonly sheet: Sheet,
 }
   claim are_apart(@slabs)
-  claim every slab in @slabs { @sheet.has_twins_of(slab) }
+  // The pen can't leave the page, so a figure that did might be out of its reach.
+  claim every segment in @figure { @sheet.holds(segment) }
+  claim every slab in @slabs { @sheet.has_room_for(slab) and @sheet.has_twins_of(slab) }
+
+// The pen can reach every dot that's under a slab, and no dot is under two.
+pub proof fn slabs_lie_apart_on_the_page(puzzle: Puzzle, dot: Dot) {
+  claim every slab in puzzle.slabs {
+    if slab.lies_over(dot) { puzzle.sheet.has(dot) }
+  }
+
+  claim every later in 0..puzzle.slabs.size {
+    every earlier in 0..later {
+      not (puzzle.slabs[earlier].lies_over(dot) and puzzle.slabs[later].lies_over(dot))
+    }
+  }
+}
 
 // Returns none if two slabs overlap, since a segment under both would have two twins.
 pub fn Puzzle.of(figure: Set<Segment>, slabs: [Slab], ink: Size) -> Puzzle? {
   claim (result is none) == not are_apart(slabs)
+  claim if result is some(puzzle) {
+    identical(puzzle.figure, figure) and puzzle.slabs == slabs and puzzle.ink == ink
+  }
 
   if not are_apart(slabs) { return none }
   Puzzle { figure, slabs, ink, sheet: sheet_for(figure, slabs) }
@@ -105,5 +136,10 @@ pub fn Puzzle.look_at(self, drawn: [Segment]) -> Sight {
 
   twins = twins_of(drawn, @slabs)
   shown = Set.of(drawn + twins)
-  Sight { twins, missing: @figure.difference(shown), strays: shown.difference(@figure) }
+  (missing, strays) = (@figure.difference(shown), shown.difference(@figure))
+
+  // Without these, the claim about solving takes a long search.
+  prove missing.is_empty() == every segment: Segment { not missing.has(segment) }
+  prove strays.is_empty() == every segment: Segment { not strays.has(segment) }
+  Sight { twins, missing, strays }
 }

@@ -16,9 +16,19 @@ fn Span.is_apart_from(self, other: Span) -> Bool { @high < other.low or other.hi
 // It lies over the dots whose x, y, x + y and x - y are all within its spans.
 pub data Slab { x: Span, y: Span, sum: Span, difference: Span, shift: Shift }
 
+// The claims' own account of that, which shares no code with `is_over`.
+pub spec fn Slab.lies_over(self, dot: Dot) -> Bool {
+  @x.low <= dot.x <= @x.high
+    and @y.low <= dot.y <= @y.high
+    and @sum.low <= dot.x + dot.y <= @sum.high
+    and @difference.low <= dot.x - dot.y <= @difference.high
+}
+
 // The smallest slab that lies over all of these dots.
 pub fn Slab.over(dots: [Dot], shift: Shift) -> Slab {
   require not dots.is_empty()
+  claim result.shift == shift
+  claim every dot in dots { result.lies_over(dot) }
 
   Dot { x, y } = dots[0]
   var slab = Slab {
@@ -45,11 +55,15 @@ pub fn Slab.including(self, dot: Dot) -> Slab {
 }
 
 pub fn Slab.is_over(self, dot: Dot) -> Bool {
+  claim result == @lies_over(dot)
+
   @x.has(dot.x) and @y.has(dot.y) and @sum.has(dot.x + dot.y) and @difference.has(dot.x - dot.y)
 }
 
 // A segment is under a slab only if all of it is, and not if it pokes out.
 pub fn Slab.covers(self, segment: Segment) -> Bool {
+  claim result == (@lies_over(segment.from) and @lies_over(segment.to))
+
   @is_over(segment.from) and @is_over(segment.to)
 }
 
