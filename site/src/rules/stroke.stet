@@ -20,12 +20,39 @@ fn is_same_step(a: Dot, b: Dot, c: Dot, d: Dot) -> Bool {
   (a == c and b == d) or (a == d and b == c)
 }
 
-pub fn Stroke.new(puzzle: Puzzle) -> Stroke { Stroke { puzzle, dots: [] } }
+// All that a stroke has to keep to, said without `is_same_step`, which the pen relies on.
+pub spec fn can_be_drawn(puzzle: Puzzle, dots: [Dot]) -> Bool {
+  dots.all(dot => puzzle.sheet.has(dot))
+    and is_unbroken(dots)
+    and dots.size <= puzzle.ink + 1
+    and every later in 1..dots.size {
+      every earlier in 1..later {
+        Segment.between(dots[earlier - 1], dots[earlier])
+          != Segment.between(dots[later - 1], dots[later])
+      }
+    }
+}
+
+pub proof fn every_stroke_can_be_drawn(stroke: Stroke) {
+  claim can_be_drawn(stroke.puzzle, stroke.dots)
+}
+
+pub fn Stroke.new(puzzle: Puzzle) -> Stroke {
+  claim identical(result.puzzle, puzzle) and result.dots.is_empty()
+
+  Stroke { puzzle, dots: [] }
+}
 
 // Returns none unless a player could have drawn through these dots.
 pub fn Stroke.through(puzzle: Puzzle, dots: [Dot]) -> Stroke? {
+  claim (result is not none) == can_be_drawn(puzzle, dots)
+  claim if result is some(made) { identical(made.puzzle, puzzle) and made.dots == dots }
+
   var stroke = Stroke(puzzle)
-  for dot in dots {
+  for done, dot in dots {
+    // Without this, the proof takes a long search.
+    invariant stroke.dots == dots[..done] and identical(stroke.puzzle, puzzle)
+
     if stroke.add(dot) is not none { return none }
   }
 
@@ -35,7 +62,12 @@ pub fn Stroke.through(puzzle: Puzzle, dots: [Dot]) -> Stroke? {
 // Where the pen is, once it has been put down.
 pub fn Stroke.nib(self) -> Dot? { @dots.last() }
 
-pub fn Stroke.segments(self) -> List<Segment> { segments_along(@dots) }
+pub fn Stroke.segments(self) -> List<Segment> {
+  claim result.size == max(@dots.size - 1, 0)
+  claim every i in 0..result.size { result[i] == Segment.between(@dots[i], @dots[i + 1]) }
+
+  segments_along(@dots)
+}
 
 pub fn Stroke.ink_left(self) -> Int {
   claim result == @puzzle.ink - @segments().size and result >= 0
@@ -47,7 +79,11 @@ pub fn Stroke.joins(self, a: Dot, b: Dot) -> Bool {
   any i in 1..@dots.size { is_same_step(@dots[i - 1], @dots[i], a, b) }
 }
 
-pub fn Stroke.sight(self) -> Sight { @puzzle.look_at(@segments()) }
+pub fn Stroke.sight(self) -> Sight {
+  claim identical(result, @puzzle.look_at(@segments()))
+
+  @puzzle.look_at(@segments())
+}
 
 pub fn Stroke.is_solved(self) -> Bool {
   claim result == every segment: Segment {
@@ -83,7 +119,22 @@ pub fn Stroke.add(edit self, dot: Dot) -> Refusal? {
 }
 
 // Takes back all but the first `count` dots, and returns their ink to the pen.
-pub fn Stroke.keep(edit self, count: Size) { @dots.truncate(count) }
+pub fn Stroke.keep(edit self, count: Size) {
+  claim @dots == (old @dots)[..min(count, old @dots.size)]
+  claim identical(@puzzle, old @puzzle)
+
+  @dots.truncate(count)
+}
 
 // Moves the nib to the stroke's other end.
-pub fn Stroke.turn_round(edit self) { @dots.reverse() }
+pub fn Stroke.turn_round(edit self) {
+  claim @dots == (old @dots).reversed()
+  claim identical(@puzzle, old @puzzle)
+
+  // Switching ends neither adds ink to the page nor takes any off.
+  claim every a: Dot {
+    every b: Dot { @joins(a, b) == (old self).joins(a, b) }
+  }
+
+  @dots.reverse()
+}

@@ -25,3 +25,4 @@ test "a stroke can be turned round and cut back" {
 }
 
 expect Stroke.through(square(), [Dot(0, 0), Dot(2, 0)]) is none
+expect Stroke.through(square(), [Dot(0, 2), Dot(0, Int.min_value())]) is none
