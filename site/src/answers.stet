@@ -1,25 +1,24 @@
 // The strokes that have solved plates, which are kept in the browser.
 import json { Json }
 import storage
-import ./rules/grid { Dot }
+import ./rules/answer { Answer }
 import ./rules/plates { Plate }
-import ./rules/stroke { Stroke }
 
 data Answers { by_plate: Map<Text, List<(Int, Int)>> = Map() }
 Answers is Json
 
 live saved = storage.slot("answers", Answers {})
 
-pub fn save(plate: Plate, dots: [Dot]) {
-  pairs = dots.map(dot => (dot.x, dot.y))
+pub fn save(plate: Plate, answer: Answer) {
+  require answer.stroke.puzzle == plate.puzzle()
+
+  pairs = answer.pairs()
   @saved.change(it => it.by_plate[plate.id] = copy pairs)
 }
 
-// A saved stroke is judged afresh, since it may have been edited, or drawn for an older plate.
-pub fn find(plate: Plate) -> Stroke? {
+pub fn find(plate: Plate) -> Answer? {
   pairs = try @saved.value.by_plate.get(plate.id)
-  stroke = try Stroke.through(plate.puzzle(), pairs.map(((x, y)) => Dot(x, y)))
-  if stroke.is_solved() { stroke } else { none }
+  Answer.from_pairs(plate.puzzle(), pairs)
 }
 
 pub live unsolved = plates.all.filter(plate => find(plate) is none)

@@ -34,7 +34,7 @@ view Specimen(plate: Plate, number: Int) {
         }
         <Lettering monogram={plate.monogram}/>
       </g>
-      if @answer is some(stroke) { <Scrawl dots={stroke.dots}/> }
+      if @answer is some(answer) { <Scrawl dots={answer.stroke.dots}/> }
     </svg>
     <b>"{number}. {plate.title}"</b>
     <small>

@@ -6,13 +6,13 @@ import ./chimes { Chimes }
 import ./game { play }
 import ./keys
 import ./pictures/crystal { ShiftArrow }
-import ./rules/grid { Dot }
+import ./rules/answer { Answer }
 import ./rules/plates { Plate }
 import ./rules/slab { Slab }
 import ./words
 
 // `onward` is shown once the slabs have been lifted.
-pub view Desk(plate: Plate, caption: Str, onward: view(), children: view(), on.solve: List<Dot>) {
+pub view Desk(plate: Plate, caption: Str, onward: view(), children: view(), on.solve: Answer) {
   live game = play(plate.puzzle(), on.solve: on.solve(value))
   var listener = shortcuts.Listener()
 

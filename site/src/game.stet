@@ -2,6 +2,7 @@
 import extra/undo
 import ./pictures/shapes { Point }
 import ./pointer { dots_passed, nearest_dot }
+import ./rules/answer { Answer }
 import ./rules/gestures
 import ./rules/grid { Dot, Shift }
 import ./rules/puzzle { Puzzle }
@@ -14,7 +15,7 @@ data Grip { pointer: Int, point: Point, dot: Dot, before: Stroke, is_tap: Bool =
 const steps_per_hint = 3
 const first_aim = Dot(0, 0)  // This is the first letter's top left corner.
 
-pub helper play(puzzle: Puzzle, on.solve: List<Dot>) {
+pub helper play(puzzle: Puzzle, on.solve: Answer) {
   pub var stroke = Stroke(puzzle)
   pub var refusal: Refusal? = none  // Why the latest move wasn't made.
   pub var aim: Dot? = none          // The dot that's being pointed at, while the pen isn't held.
@@ -102,7 +103,7 @@ pub helper play(puzzle: Puzzle, on.solve: List<Dot>) {
 
   fn report(outcome: Refusal?) {
     @refusal = outcome
-    if @is_solved { on.solve(@stroke.dots) }
+    if Answer.of(@stroke) is some(found) { on.solve(found) }
   }
 
   // All that was drawn in one grip is one step to undo.
