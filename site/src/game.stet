@@ -3,27 +3,28 @@ import extra/undo
 import ./pictures/shapes { Point }
 import ./pointer { dots_passed, nearest_dot }
 import ./rules/answer { Answer }
-import ./rules/gestures
+import ./rules/attempt { Attempt, Move }
 import ./rules/grid { Dot, Shift }
 import ./rules/puzzle { Puzzle }
 import ./rules/solver { shortest_answer }
-import ./rules/stroke { Refusal, Stroke }
+import ./rules/stroke { Refusal }
 
 // The pointer that holds the pen, where it was last, and the stroke as it found it.
-data Grip { pointer: Int, point: Point, dot: Dot, before: Stroke, is_tap: Bool = true }
+data Grip { pointer: Int, point: Point, dot: Dot, before: List<Dot>, is_tap: Bool = true }
 
 const steps_per_hint = 3
 const first_aim = Dot(0, 0)  // This is the first letter's top left corner.
 
 pub helper play(puzzle: Puzzle, on.solve: Answer) {
-  pub var stroke = Stroke(puzzle)
+  var attempt = Attempt(puzzle)
   pub var refusal: Refusal? = none  // Why the latest move wasn't made.
   pub var aim: Dot? = none          // The dot that's being pointed at, while the pen isn't held.
-  pub var is_lifted = false
   var hinted_dots = 0
   var grip: Grip? = none
-  var history = undo.History<Stroke>.new()
+  var history = undo.History<List<Dot>>.new()
 
+  pub live stroke = @attempt.stroke
+  pub live is_lifted = @attempt.is_lifted
   pub live sight = @stroke.sight()
   pub live is_solved = @stroke.is_solved()
   pub live can_undo = @history.can_undo()
@@ -36,10 +37,10 @@ pub helper play(puzzle: Puzzle, on.solve: Answer) {
     // A second finger mustn't take the pen from the first.
     if @is_solved or (@grip?.pointer else pointer) != pointer { return }
     let_go()
-    before = copy @stroke
+    before = copy @stroke.dots
     dot = nearest_dot(point)
     @aim = none
-    report(gestures.press(edit @stroke, dot))
+    @refusal = make(:press(dot))
     if @refusal is not some(:too_far | :off_the_page) {
       @grip = Grip { pointer, point, dot, before }
     }
@@ -51,7 +52,7 @@ pub helper play(puzzle: Puzzle, on.solve: Answer) {
     for dot in dots_passed(held.point, point) {
       if dot == held.dot or @is_solved { continue }
       held = Grip { ..held, dot, is_tap: false }
-      report(gestures.drag(edit @stroke, dot))
+      @refusal = make(:drag(dot))
     }
 
     @grip = Grip { ..held, point }
@@ -60,7 +61,7 @@ pub helper play(puzzle: Puzzle, on.solve: Answer) {
   pub fn release(pointer: Int) {
     held = copy @grip else return
     if held.pointer != pointer { return }
-    if held.is_tap { gestures.join_taps(edit @stroke, held.before) }
+    if held.is_tap { _ = make(:join_taps(held.before)) }
     let_go()
   }
 
@@ -71,24 +72,18 @@ pub helper play(puzzle: Puzzle, on.solve: Answer) {
     if @is_solved { return }
     let_go()
     nib = @stroke.nib() else return move_aim(shift)
-    before = copy @stroke
+    before = copy @stroke.dots
     @aim = none
-    report(gestures.step(edit @stroke, nib.moved(shift)))
+    @refusal = make(:step(nib.moved(shift)))
     remember(before)
   }
 
   pub fn toggle_pen() {
     if @is_solved { return }
     let_go()
-    before = copy @stroke
-    match before.dots.size {
-      0 => _ = @stroke.add(@aim else first_aim)
-      1 => @stroke.keep(0)
-      else => @stroke.turn_round()
-    }
-
-    @aim = if @stroke.dots.is_empty() { before.nib() } else { none }
-    @refusal = none
+    before = copy @stroke.dots
+    @refusal = make(:toggle_pen(@aim else first_aim))
+    @aim = if @stroke.dots.is_empty() { before.last() } else { none }
     remember(before)
   }
 
@@ -101,9 +96,15 @@ pub helper play(puzzle: Puzzle, on.solve: Answer) {
     @aim = if puzzle.sheet.has(dot) { dot } else { none }
   }
 
-  fn report(outcome: Refusal?) {
-    @refusal = outcome
-    if Answer.of(@stroke) is some(found) { on.solve(found) }
+  // Every move comes through here, so none can solve the figure without saying so.
+  fn make(move: Move) -> Refusal? {
+    match @attempt.make(move) {
+      :made => {}
+      :refused(reason) => return reason
+      :solved(found) => on.solve(found)
+    }
+
+    none
   }
 
   // All that was drawn in one grip is one step to undo.
@@ -112,8 +113,8 @@ pub helper play(puzzle: Puzzle, on.solve: Answer) {
     remember(held.before)
   }
 
-  fn remember(before: Stroke) {
-    if before.dots != @stroke.dots { @history.record(before) }
+  fn remember(before: List<Dot>) {
+    if before != @stroke.dots { @history.record(before) }
   }
 
   // The first hint shows only where to start.
@@ -125,20 +126,21 @@ pub helper play(puzzle: Puzzle, on.solve: Answer) {
     }
   }
 
-  pub fn lift_or_lower() { @is_lifted = @is_solved and not @is_lifted }
+  pub fn lift_or_lower() { _ = make(:lift_or_lower) }
 
   pub fn take_back() {
     if @is_solved { return }
     let_go()
-    @history.undo(edit @stroke)
-    @refusal = none
+    var dots = copy @stroke.dots
+    @history.undo(edit dots)
+    @refusal = make(:restore(dots))
   }
 
   pub fn start_over() {
     if @is_solved { @hinted_dots = 0 }
     let_go()
-    @history.change(edit @stroke, it => it.keep(0))
-    @is_lifted = false
-    @refusal = none
+    before = copy @stroke.dots
+    @refusal = make(:start_over)
+    remember(before)
   }
 }

@@ -20,6 +20,10 @@ pub fn draw(tab: BrowserTab, corners: [(Int, Int)]) {
 
 pub fn tap(tab: BrowserTab, x: Int, y: Int) { draw(tab, [(x, y)]) }
 
+pub fn press_all(tab: BrowserTab, keys: Str) {
+  for key in keys.words() { tab.press(key) }
+}
+
 pub fn solve_first_plate(tab: BrowserTab) {
   draw(tab, [(0, 0), (3, 0), (4, 1), (4, 2), (3, 3), (0, 3), (0, 0)])
 }

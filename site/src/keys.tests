@@ -1,11 +1,7 @@
-import test_tabs { BrowserTab, css, open_tab, role }
-import ./hands { draw, gauges, hold, point, solve_first_plate, status, stroke_path }
+import test_tabs { css, open_tab, role }
+import ./hands { draw, gauges, hold, point, press_all, solve_first_plate, status, stroke_path }
 
 with test_tabs
-
-fn press_all(tab: BrowserTab, keys: Str) {
-  for key in keys.words() { tab.press(key) }
-}
 
 test "a plate can be solved and lifted from the keyboard alone" {
   tab = open_tab("/")

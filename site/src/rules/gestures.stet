@@ -45,11 +45,11 @@ pub fn press(edit stroke: Stroke, dot: Dot) -> Refusal? {
 
 // A second press on a blank page moves the pen, since a drag may start there. If it turns out to be
 // only a tap, this draws the line from the first one.
-pub fn join_taps(edit stroke: Stroke, before: Stroke) {
-  [first] = before.dots else return
+pub fn join_taps(edit stroke: Stroke, before: [Dot]) {
+  [first] = before else return
   [second] = copy stroke.dots else return
-  route = open_route(before, first, second) else return
-  stroke = before
+  route = open_route(stroke, first, second) else return
+  _ = put_down(edit stroke, first)
   _ = follow(edit stroke, route)
 }
 
@@ -67,6 +67,15 @@ pub fn drag(edit stroke: Stroke, dot: Dot) -> Refusal? {
 // A key means just what it says, so nothing is guessed.
 pub fn step(edit stroke: Stroke, dot: Dot) -> Refusal? {
   if back_up(edit stroke, dot, 1) { none } else { stroke.add(dot) }
+}
+
+// Space puts the pen down, or picks up one that hasn't drawn, or else switches ends.
+pub fn toggle_pen(edit stroke: Stroke, aim: Dot) {
+  match stroke.dots.size {
+    0 => _ = stroke.add(aim)
+    1 => stroke.keep(0)
+    else => stroke.turn_round()
+  }
 }
 
 // Rubs out as far as this dot, if that's no more than `reach` steps.

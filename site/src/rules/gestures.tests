@@ -47,8 +47,8 @@ test "a press on the start closes a loop of the figure" {
 
 test "two taps are joined only along the figure" {
   var along = drawn([(2, 0)]), across = drawn([(2, 2)])
-  join_taps(edit along, drawn([(0, 0)]))
-  join_taps(edit across, drawn([(0, 0)]))
+  join_taps(edit along, [Dot(0, 0)])
+  join_taps(edit across, [Dot(0, 0)])
   expect along.dots == line_through([(0, 0), (2, 0)]) and across.dots == [Dot(2, 2)]
 }
 

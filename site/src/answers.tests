@@ -1,0 +1,62 @@
+import test_tabs { BrowserTab, css, open_blank_tab, open_tab }
+import ./hands { draw, gauges, hold, press_all, tap }
+
+with test_tabs
+
+const plate = "/?plate=two-crystals"
+const all_but_one_key = "space down down right right right right down down down"
+
+// People have answers in this form already.
+const saved_text = `{"by_plate":{"two-crystals":[[0,0],[0,1],[0,2],[1,2],[2,2],[3,2],[4,2],[4,3],[4,4],[4,5],[4,6]]}}`
+
+fn stored(tab: BrowserTab) -> Text? { tab.stored(:local, "answers") }
+
+type Way = drag | tap | touch | key
+
+test "an answer is saved at its last step, however that's made, and not before" {
+  set_time_limit(2m)
+  tab = open_tab(plate)
+  press_all(tab, all_but_one_key)
+  expect gauges(tab)[0] == "1 of 10 drops" and tab.stored_keys(:local).is_empty()
+  match each(Way.drag, :tap, :touch, :key) {
+    :drag => hold(tab, [(4, 5), (4, 6)])
+    :tap => tap(tab, 4, 6)
+    :touch => tab.finger_down(css("#board"), 160.0, 240.0)
+    :key => tab.press("down")
+  }
+
+  expect stored(tab) == saved_text
+}
+
+test "an answer that Undo brings back is saved again" {
+  tab = open_tab(plate)
+  press_all(tab, "{all_but_one_key} down r")
+  tab.store(:local, "answers", none)
+  tab.click("Undo")
+  expect tab.is_visible("Lift the slabs") and stored(tab) == saved_text
+}
+
+test "an answer is replaced by a new one, but not by a failed try" {
+  tab = open_tab(plate)
+  press_all(tab, "{all_but_one_key} down r space right r")
+  expect stored(tab) == saved_text
+  draw(tab, [(4, 6), (4, 2), (0, 2), (0, 0)])
+  expect (stored(tab) else "").starts_with(`{"by_plate":{"two-crystals":[[4,6],[4,5],`)
+}
+
+test "saved text that can't be read doesn't stop the next answer from being saved" {
+  tab = open_blank_tab()
+  tab.store(:local, "answers", `{"by_plate":{"strays":[[0,`)
+  tab.visit(plate)
+  press_all(tab, "{all_but_one_key} down")
+  expect stored(tab) == saved_text
+}
+
+test "if there's no room to save an answer, the page says so, and the slabs can still be lifted" {
+  tab = open_tab(plate)
+  tab.set_storage_full(true)
+  press_all(tab, "{all_but_one_key} down")
+  expect tab.is_visible("Your changes couldn't be saved on this device.")
+  tab.click("Lift the slabs")
+  expect stored(tab) is none and tab.count(css(".scrawl")) == 1
+}
