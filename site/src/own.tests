@@ -1,4 +1,5 @@
 import test_tabs { BrowserTab, becomes_true, css, open_tab, role }
+import ./eyes { expect_board_shows }
 import ./hands { draw }
 import ./rules/solver { shortest_answer }
 
@@ -23,6 +24,7 @@ test "a name becomes a puzzle, which can be solved" {
   draw(tab, answer.map(dot => (dot.x, dot.y)))
   tab.click("Lift the slabs")
   expect tab.is_visible("Cut another") and tab.texts(css(".tally")) == ["0/18"]
+  expect tab.stored_keys(:local).is_empty()
 }
 
 test "a friend who opens the link gets the same slabs" {
@@ -34,6 +36,18 @@ test "a friend who opens the link gets the same slabs" {
   friend = open_tab("/?initials=JSB", browser: "phone")
   wait_for_slabs(friend)
   expect friend.texts(css(".slabs li")) == tab.texts(css(".slabs li"))
+}
+
+// rules/cutter.tests pins these puzzles as native code cuts them. The page cuts them in JavaScript.
+test "a link opens its pinned puzzle, however its initials are written" {
+  set_time_limit(2m)
+  (written, initials) =
+    each(("AL", "AL"), ("ada%20lovelace", "AL"), ("j.r.r.", "JRR"), ("XXX", "XXX"))
+  letters = initials_of(initials) else panic("those aren't initials")
+  cut = cutter.cut(letters) else panic("there's no puzzle")
+  tab = open_tab("/?initials={written}")
+  wait_for_slabs(tab)
+  expect_board_shows(tab, cut.puzzle)
 }
 
 test "the form says what's wrong with one letter, until it's changed" {
