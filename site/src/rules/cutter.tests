@@ -3,6 +3,7 @@
 import codec
 import sha256 { sha256 }
 import ./monogram { initials_of, spell }
+import ./plain_search { fewest_dots }
 import ./stroke { Stroke }
 
 fn fair_cut(letters: [Letter]) -> Cut {
@@ -14,6 +15,7 @@ fn fair_cut(letters: [Letter]) -> Cut {
   answer = shortest_answer(puzzle) else panic("{spell(letters)} has no answer")
   stroke = Stroke.through(puzzle, answer) else panic("the answer can't be drawn")
   expect stroke.is_solved() and stroke.ink_left() == 0
+  expect fewest_dots(puzzle) == answer.size
   Cut { monogram, puzzle }
 }
 
@@ -51,7 +53,8 @@ const pair_fingerprints = """
 test "every pair of initials gets a puzzle that can be solved, and the one that it always has" {
   set_time_limit(10m)
   found = Letter.all.map(first => {
-    "{first.name}:{fingerprint(Letter.all.map(second => fair_cut([first, second])))}"
+    cuts = Letter.all.map(second => fair_cut([first, second]))
+    "{first.name}:{fingerprint(cuts)}"
   })
 
   expect found.join(" ") == pair_fingerprints.words().list().join(" ")

@@ -1,4 +1,5 @@
 import ./grid { segments_along }
+import ./plain_search { fewest_dots }
 import ./solver { shortest_answer }
 import ./stroke { Stroke }
 
@@ -9,6 +10,12 @@ test "every plate can be solved, and only with its last drop of ink" {
   answer = shortest_answer(puzzle) else panic("there's no answer")
   stroke = Stroke.through(puzzle, answer) else panic("the answer can't be drawn")
   expect stroke.is_solved() and stroke.ink_left() == 0
+}
+
+test "trying every stroke finds no shorter answer to any plate" {
+  set_time_limit(3m)
+  puzzle = all[each(0..all.size)].puzzle()
+  expect fewest_dots(puzzle) == puzzle.ink + 1
 }
 
 test "no plate has ink for more than two thirds of its figure" {
