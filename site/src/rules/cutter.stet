@@ -1,12 +1,14 @@
 // Makes a puzzle out of any initials. It scribbles along part of their monogram, and then looks
 // for slabs whose twins would supply the rest.
 import random { Rng }
+import ./answer { Answer }
 import ./grid { Dot, Segment, Shift }
 import ./layouts { Spacing, layouts }
 import ./monogram { Letter, Monogram }
 import ./puzzle { Puzzle, Sheet, sheet_for }
 import ./slab { Slab }
 import ./solver { shortest_answer }
+import ./stroke { Stroke }
 
 pub data Cut { monogram: Monogram, puzzle: Puzzle }
 
@@ -21,8 +23,17 @@ table Standard | ink_percent: Int | spare_slabs: Int | tries: Int | spacing: Spa
   passable     | 75               | 4                | 30_000     | :crowded
 }
 
+spec fn can_be_solved(puzzle: Puzzle) -> Bool {
+  any answer: Answer { identical(answer.stroke.puzzle, puzzle) }
+}
+
 // The same letters and seed always give the same puzzle, so a link needs only the letters.
 pub fn cut(letters: [Letter], seed: Int = 0) -> Cut? {
+  // Nobody is sent a puzzle that can't be solved, or is judged by some other figure.
+  claim if result is some(made) { can_be_solved(made.puzzle) }
+  claim if result is some(made) { made.puzzle.figure == made.monogram.figure() }
+  claim if result is some(made) { 4 * made.puzzle.ink <= 3 * made.puzzle.figure.size }
+
   var rng = random.new(seed)
   for standard in Standard.all {
     choices = layouts(letters, standard.spacing).map(monogram => (monogram, monogram.figure()))
@@ -45,6 +56,8 @@ fn pick<T: Copy>(items: [T], edit rng: Rng) -> T? {
 }
 
 fn scribble(take free: List<Segment>, ink: Int, edit rng: Rng) -> List<Segment> {
+  claim result.size <= max(ink, 0)
+
   start = free[rng.below(free.size)].from
   var drawn = List<Segment>()
 
@@ -64,13 +77,25 @@ fn scribble(take free: List<Segment>, ink: Int, edit rng: Rng) -> List<Segment> 
 }
 
 fn Sketch.puzzle(self, edit rng: Rng) -> Puzzle? {
+  claim if result is some(made) {
+    can_be_solved(made) and identical(made.figure, @figure) and made.ink <= @drawn.size
+  }
+
   gaps = @figure.keys().filter(segment => not @drawn.has(segment))
   var patience = 100  // It's quicker to try another scribble than to exhaust this one.
   slabs = @grow(try @fill(gaps, [], edit patience), edit rng)
 
   // The larger slabs may allow a shorter answer, and the player gets only the ink for that.
-  answer = try shortest_answer(try Puzzle.of(@figure, slabs, @drawn.size))
-  Puzzle.of(@figure, slabs, answer.size - 1)
+  generous = try Puzzle.of(@figure, slabs, @drawn.size)
+  dots = try shortest_answer(generous)
+  ink = judged(generous, dots).stroke.segments().size
+  judged(try Puzzle.of(@figure, slabs, ink), dots).stroke.puzzle
+}
+
+// The solver isn't proved, so what it finds is judged as a player's stroke would be.
+fn judged(puzzle: Puzzle, dots: [Dot]) -> Answer {
+  stroke = Stroke.through(puzzle, dots) else panic("the solver's answer can't be drawn")
+  Answer.of(stroke) else panic("the solver's answer is wrong")
 }
 
 // Stretches these slabs, or adds more, until their twins fill every gap.

@@ -19,6 +19,8 @@ pub data Plate {
 // This isn't a field, because plates are constants, and the prover can't look into a constant's
 // Set.
 pub fn Plate.puzzle(self) -> Puzzle {
+  claim result.figure == @monogram.figure() and result.slabs == @slabs and result.ink == @ink
+
   Puzzle.of(@monogram.figure(), @slabs, @ink) else panic("a plate's slabs overlap")
 }
 
