@@ -44,6 +44,14 @@ test "an answer is replaced by a new one, but not by a failed try" {
   expect (stored(tab) else "").starts_with(`{"by_plate":{"two-crystals":[[4,6],[4,5],`)
 }
 
+test "the cabinet keeps the same scrawl that the slabs revealed" {
+  tab = open_tab(plate)
+  press_all(tab, "{all_but_one_key} down enter")
+  revealed = tab.attribute(css(".scrawl path:first-child"), "d") else panic("there's no scrawl")
+  tab.visit("/?show=cabinet")
+  expect tab.attribute(css(".scrawl path:first-child"), "d") == revealed
+}
+
 test "saved text that can't be read doesn't stop the next answer from being saved" {
   tab = open_blank_tab()
   tab.store(:local, "answers", `{"by_plate":{"strays":[[0,`)

@@ -1,4 +1,5 @@
 import test_tabs { css, open_blank_tab, open_tab, role }
+import ./eyes { ink_on_board, target_in }
 import ./hands { draw, gauges, solve_first_plate }
 import ./rules/plates
 import ./rules/solver { shortest_answer }
@@ -75,6 +76,7 @@ test "the whole game can be played through" {
     expect tab.texts(css("h1")) == [plate.title]
     answer = shortest_answer(plate.puzzle()) else panic("there's no answer")
     draw(tab, answer.map(dot => (dot.x, dot.y)))
+    expect ink_on_board(tab) == target_in(tab, "#board")
     tab.click("Lift the slabs")
     tab.click(if i < 17 { "Next plate" } else { "See your scrawls" })
   }

@@ -1,7 +1,7 @@
 // Reads a puzzle back from the page's SVG, as a player would see it.
 import test_tabs { BrowserTab, css }
 import ./hands { gauges }
-import ./pictures/shapes { outline, polygon }
+import ./pictures/shapes { degrees, outline, polygon }
 import ./rules/grid { Dot, Segment, segments_along }
 import ./rules/puzzle { Puzzle }
 import ./words { describe_shift }
@@ -14,7 +14,7 @@ fn dot_at(place: Str) -> Dot {
 }
 
 // Reads a path such as "M0 0L40 0M80 40h0".
-fn lines_of(tab: BrowserTab, selector: Str) -> List<List<Dot>> {
+pub fn lines_of(tab: BrowserTab, selector: Str) -> List<List<Dot>> {
   path = tab.attribute(css(selector), "d") else panic("{selector} has no path")
   path.replace("h0", "").split('M').list()[1..].map(line => line.split('L').list().map(dot_at))
 }
@@ -32,6 +32,14 @@ pub fn target_in(tab: BrowserTab, picture: Str) -> Set<Segment> {
   Set.of(segments)
 }
 
+// The segments of the stroke and of its twins.
+pub fn ink_on_board(tab: BrowserTab) -> Set<Segment> {
+  var lines = lines_of(tab, "#board .stroke")
+  for n in 1..=tab.count(css(".twin")) { lines.append(lines_of(tab, ".twin:nth-child({n})")) }
+
+  Set.of(lines.flat_map(line => segments_along(line)))
+}
+
 // For a board on which nothing has been drawn yet.
 pub fn expect_board_shows(tab: BrowserTab, puzzle: Puzzle) {
   dots = lines_of(tab, "#board .dots").flat_map(line => line)
@@ -46,11 +54,14 @@ pub fn expect_board_shows(tab: BrowserTab, puzzle: Puzzle) {
     crystal = ".crystal.tint-{i}"
     expect tab.attribute(css("{crystal} .body"), "d") == polygon(outline(slab))
     expect tab.texts(css(".slabs .tint-{i}")) == [describe_shift(slab.shift)]
+    turn = "rotate({degrees(slab.shift).to_fixed(0)})"
+    expect tab.attribute(css(".slabs .tint-{i} path"), "transform") == turn
 
     // There's an arrow at each dot that the slab doubles, and at no other.
     arrows = dots.filter(dot => slab.is_over(dot)).map(dot => {
-      "{crystal} .grain[transform^='translate({dot.x * 40}.0 {dot.y * 40}.0)']"
+      "{crystal} .grain[transform='translate({dot.x * 40}.0 {dot.y * 40}.0) {turn}']"
     })
+
     expect tab.count(css(arrows.join(", "))) == arrows.size
     expect tab.count(css("{crystal} .grain")) == arrows.size
   }
