@@ -74,3 +74,11 @@ test "keys still work after a button has disabled or removed itself" {
   press_all(tab, "space down")
   expect stroke_path(tab) == "M0 0L0 40"
 }
+
+test "the keys that the help lists work once it's closed" {
+  tab = open_tab("/")
+  tab.click("How to play")
+  tab.click("Back to the page")
+  press_all(tab, "space right")
+  expect stroke_path(tab) == "M0 0L40 0"
+}
