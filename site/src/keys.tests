@@ -82,3 +82,37 @@ test "the keys that the help lists work once it's closed" {
   press_all(tab, "space right")
   expect stroke_path(tab) == "M0 0L40 0"
 }
+
+type Detour = help | sound | undo | start_over | background
+
+test "a player can go straight back to the keys, whatever else they've used" {
+  set_time_limit(3m)
+  tab = open_tab("/")
+  tab.press("space")
+  match each(Detour.help, :sound, :undo, :start_over, :background) {
+    :help => {
+      tab.press("r")
+      tab.press_in("How to play", "enter")
+      tab.press("escape")
+    }
+    :sound => {
+      tab.press("r")
+      tab.click("Turn the sound off")
+    }
+    :undo => tab.press_in("Undo", "enter")
+    :start_over => tab.click("Start over")
+    :background => {
+      tab.press("r")
+      tab.click(css(".story"))
+    }
+  }
+
+  press_all(tab, each("space right", "up space right"))
+  expect stroke_path(tab) == "M0 0L40 0"
+}
+
+test "Space still presses a button that has the focus, and leaves the pen alone" {
+  tab = open_tab("/")
+  tab.press_in("Hint", "space")
+  expect tab.count(css(".pencil")) == 1 and tab.count(css(".nib")) == 0
+}
