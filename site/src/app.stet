@@ -9,6 +9,7 @@ import ./cabinet { Cabinet }
 import ./chimes { SoundButton }
 import ./desk { Desk }
 import ./help { Help }
+import ./keys { focus_board }
 import ./own { OrderForm, OwnPlate }
 import ./rules/monogram { initials_of, spell }
 import ./rules/plates
@@ -17,6 +18,11 @@ const config = site.Config { base: "./" }
 
 view Page() {
   var shows_help = false
+
+  fn close_help() {
+    @shows_help = false
+    focus_board()
+  }
 
   <div class="room dark">
     <header>
@@ -37,7 +43,7 @@ view Page() {
       </nav>
     </header>
     <Screen/>
-    if @shows_help { <Help on.close={@shows_help = false}/> }
+    if @shows_help { <Help on.close={close_help()}/> }
     <toasts.ToastList/>
   </div>
 }

@@ -27,7 +27,6 @@ pub view Board(plate: Plate, game: play) {
       on.pointerup={game.release(event.id)}
       on.pointercancel={game.release(event.id)}
       on.pointerleave={game.leave()}
-      on.keydown.space.prevent={if not event.repeat { game.toggle_pen() }}
     >
       <CrystalFills/>
       <g>

@@ -3,6 +3,7 @@ import browser
 import icons { Icon }
 import storage
 import ./game { play }
+import ./keys { focus_board }
 import ./rules/grid { Dot }
 import ./rules/slab { twin_of }
 import ./rules/stroke { Stroke }
@@ -19,7 +20,10 @@ pub view SoundButton() {
   <button
     class="ghost icon"
     aria-label={if @is_muted.value { "Turn the sound on" } else { "Turn the sound off" }}
-    on.click={@is_muted.set(not @is_muted.value)}
+    on.click={
+      @is_muted.set(not @is_muted.value)
+      focus_board()
+    }
   >
     <Icon name={if @is_muted.value { icons.volume_x } else { icons.volume_2 }}/>
   </button>

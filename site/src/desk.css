@@ -1,7 +1,6 @@
 .desk {
   display: grid;
   grid-template: "page title" auto "page notes" 1fr / minmax(0, max(100dvh - 7.5rem, 20rem)) 22rem;
-  outline: none;
   justify-content: center;
   gap: 1.5rem 3rem;
   padding: 0.5rem 2rem 2rem;

@@ -1,6 +1,5 @@
 // One plate being played: its page, and the notes and buttons beside it.
 import icons { Icon }
-import widgets/shortcuts
 import ./board { Board }
 import ./chimes { Chimes }
 import ./game { play }
@@ -14,22 +13,11 @@ import ./words
 // `onward` is shown once the slabs have been lifted.
 pub view Desk(plate: Plate, caption: Str, onward: view(), children: view(), on.solve: Answer) {
   live game = play(plate.puzzle(), on.solve: on.solve(value))
-  var listener = shortcuts.Listener()
 
-  fn hear(event: KeyEvent) {
-    if @listener.press(event, keys.commands) is some(move) { keys.run(move, @game) }
-  }
-
-  // The title has the focus at first, and Space has to work there as it does on the board.
-  fn take_up_pen() {
-    Window.focus("board")
-    @game.toggle_pen()
-  }
-
-  <main class="desk" on.keydown={hear(event)}>
+  <main class="desk">
     <hgroup>
       <p class="caption">{caption}</p>
-      <h1 tabindex="-1" autofocus on.keydown.space.prevent={take_up_pen()}>{plate.title}</h1>
+      <h1 tabindex="-1" autofocus>{plate.title}</h1>
       <p class="story">{plate.story}</p>
     </hgroup>
     <div class="page"><Board plate={plate} game={@game}/></div>
@@ -54,6 +42,7 @@ pub view Desk(plate: Plate, caption: Str, onward: view(), children: view(), on.s
       if @game.is_lifted { <div class="onward">onward()</div> }
       children()
     </section>
+    <keys.Keys game={@game}/>
     <Chimes game={@game}/>
   </main>
 }

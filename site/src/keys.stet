@@ -1,10 +1,12 @@
 // The keys that play the game, which the help also lists.
+import browser
 import widgets/shortcuts { Command }
 import ./game { play }
 import ./rules/grid { Shift }
 
-pub type Move = step(Shift) | undo | start_over | hint
+pub type Move = step(Shift) | toggle_pen | undo | start_over | hint
 
+// Space isn't among these, since they work even while a button has the focus.
 pub const commands: List<Command<Move>> = [
   Command { id: :step(Shift(0, -1)), label: "Up", keys: "up" },
   Command { id: :step(Shift(0, 1)), label: "Down", keys: "down" },
@@ -19,14 +21,47 @@ pub const commands: List<Command<Move>> = [
   Command { id: :hint, label: "Hint", keys: "h" },
 ]
 
+// It listens to the whole document, since the focus may be in the header, or nowhere.
+pub view Keys(game: play) {
+  var listener = shortcuts.Listener()
+
+  task listen { document.on_keydown(event => hear(event)) }
+
+  fn hear(event: KeyboardEvent) {
+    if page_has("dialog[open]") { return }
+    key = KeyEvent {
+      key: event.key,
+      code: event.code,
+      shift: event.shift_key,
+      ctrl: event.ctrl_key,
+      alt: event.alt_key,
+      meta: event.meta_key,
+      repeat: event.repeat,
+    }
+
+    if key.key == " " and not page_has("button:focus") {
+      event.prevent_default()
+      if not key.repeat { run(:toggle_pen, game) }
+    } else if @listener.press(key, commands) is some(move) {
+      event.prevent_default()
+      run(move, game)
+    }
+  }
+}
+
 pub fn run(move: Move, game: play) {
   match move {
     :step(shift) => game.step(shift)
+    :toggle_pen => game.toggle_pen()
     :undo => game.take_back()
     :start_over => game.start_over()
     :hint => game.hint()
   }
 
-  // Space reaches the pen only while the board has the focus.
-  if not game.is_solved { Window.focus("board") }
+  if not game.is_solved { focus_board() }
 }
+
+// A button that has the focus keeps Space for itself.
+pub fn focus_board() { Window.focus("board") }
+
+fn page_has(selector: Str) -> Bool { not Window.find(selector, "id").is_empty() }

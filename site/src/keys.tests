@@ -116,3 +116,17 @@ test "Space still presses a button that has the focus, and leaves the pen alone"
   tab.press_in("Hint", "space")
   expect tab.count(css(".pencil")) == 1 and tab.count(css(".nib")) == 0
 }
+
+test "on a screen with no board, the help gives the focus back to its button" {
+  tab = open_tab("/?show=cabinet")
+  tab.press_in("How to play", "enter")
+  tab.press("escape")
+  expect tab.is_focused("How to play")
+}
+
+test "a plate that has been left takes no more keys" {
+  tab = open_tab("/")
+  tab.click("Cut your own")
+  press_all(tab, "r space h")
+  expect tab.value("Name or initials") == "r h"
+}
