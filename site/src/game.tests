@@ -156,3 +156,12 @@ test "a hand that slides back after the last step doesn't undo it" {
   draw(tab, [(0, 0), (0, 2), (4, 2), (4, 6), (4, 5)])
   expect gauges(tab) == ["0 of 10 drops", "16 of 16 steps"]
 }
+
+// This event is all that Chromium sends if it next sees the mouse with its button up.
+test "the pen is let go even if the page never hears the button come up" {
+  tab = open_tab("/")
+  hold(tab, [(0, 0), (0, 1)])
+  tab.fire_event(css("#board"), "lostpointercapture")
+  point(tab, 0, 5)
+  expect stroke_path(tab) == "M0 0L0 40"
+}
