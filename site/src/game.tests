@@ -165,3 +165,17 @@ test "the pen is let go even if the page never hears the button come up" {
   point(tab, 0, 5)
   expect stroke_path(tab) == "M0 0L0 40"
 }
+
+test "a press that's interrupted, in any way, draws nothing more and is one step to undo" {
+  set_time_limit(2m)
+  tab = open_tab("/")
+  tap(tab, 0, 0)
+  hold(tab, [(0, 2), (0, each(2, 3))])
+  drawn = stroke_path(tab)
+  tab.fire_event(css("#board"), each("pointercancel", "lostpointercapture"))
+  point(tab, 0, 5)
+  tab.pointer_up()
+  expect stroke_path(tab) == drawn
+  tab.click("Undo")
+  expect stroke_path(tab) == "M0 0"
+}
