@@ -25,7 +25,8 @@ pub view Board(plate: Plate, game: play) {
       on.pointerdown={if event.button == 0 { game.press(event.id, point_of(event)) }}
       on.pointermove={game.move(event.id, point_of(event))}
       on.pointerup={game.release(event.id)}
-      on.pointercancel={game.release(event.id)}
+      on.pointercancel={game.interrupt(event.id)}
+      on.lostpointercapture={game.interrupt(event.id)}
       on.pointerleave={game.leave()}
     >
       <CrystalFills/>

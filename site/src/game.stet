@@ -65,6 +65,11 @@ pub helper play(puzzle: Puzzle, on.solve: Answer) {
     let_go()
   }
 
+  // The browser has taken this pointer away, so it wasn't a tap.
+  pub fn interrupt(pointer: Int) {
+    if @grip?.pointer == pointer { let_go() }
+  }
+
   pub fn leave() { @aim = none }
 
   // The keys move the aim until the pen is down, and then they move the pen.
