@@ -13,6 +13,9 @@ import ./keys { focus_board }
 import ./own { OrderForm, OwnPlate }
 import ./rules/monogram { initials_of, spell }
 import ./rules/plates
+import ./speaker { Speaker, WebAudio }
+
+with Speaker = WebAudio {}
 
 const config = site.Config { base: "./" }
 

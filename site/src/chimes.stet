@@ -1,5 +1,4 @@
 // The page's sounds. Each step rings a note, and under a slab that note has a twin too.
-import browser
 import icons { Icon }
 import storage
 import ./game { play }
@@ -7,14 +6,12 @@ import ./keys { focus_board }
 import ./rules/grid { Dot }
 import ./rules/slab { twin_of }
 import ./rules/stroke { Stroke }
+import ./speaker { Speaker }
 
 // The semitones of a pentatonic scale, in which any two notes go together.
 const scale = [0, 2, 4, 7, 9]
 
 live is_muted = storage.slot("muted", false)
-
-// A browser allows sound only after a click or a key press, so this is made for the first note.
-var audio: AudioContext? = none
 
 pub view SoundButton() {
   <button
@@ -60,18 +57,6 @@ fn ring_run(notes: [Int]) {
 // Notes count up the scale from E above middle C, and the delay is in seconds.
 fn ring(note: Int, delay: F64) {
   if @is_muted.value { return }
-  if @audio is none and window.supports("AudioContext") { @audio = AudioContext() }
-  context = @audio else return
-
   semitones = 12 * note.floor_div(scale.size) + scale[note.floor_mod(scale.size)]
-  tone = OscillatorNode(context, frequency: 329.6 * (F64(semitones) / 12.0).exp2())
-  volume = GainNode(context, gain: 0.0)
-  start = context.current_time + delay
-  volume.gain.set_value_at_time(0.0, start)
-  volume.gain.linear_ramp_to_value_at_time(0.05, start + 0.008)
-  volume.gain.exponential_ramp_to_value_at_time(0.0005, start + 0.7)
-  tone.connect(volume)
-  volume.connect(context.destination)
-  tone.start(start)
-  tone.stop(start + 0.7)
+  Speaker.play(329.6 * (F64(semitones) / 12.0).exp2(), delay)
 }
