@@ -25,3 +25,9 @@ test "a step under a slab rings a note and its twin"
   tab.press("right")
   expect Speaker.play.calls.size == 2
 }
+
+test "notes that the browser won't play yet aren't stored up"
+    with test_tabs, Speaker = FakeSpeaker { allows_sound: false } {
+  press_all(open_tab("/"), "space right right right")
+  expect Speaker.play.calls.size == 0
+}
