@@ -17,6 +17,9 @@ import ./speaker { Speaker, WebAudio }
 
 with Speaker = WebAudio {}
 
+// A browser keeps the notes that it won't play yet, and later plays them all at once.
+claim before Speaker.play(_, _) { Speaker.is_allowed() returned true }
+
 const config = site.Config { base: "./" }
 
 view Page() {
