@@ -17,8 +17,8 @@ import ./speaker { Speaker, WebAudio }
 
 with Speaker = WebAudio {}
 
-// A browser keeps the notes that it won't play yet, and later plays them all at once.
-claim before Speaker.play(_, _) { Speaker.is_allowed() returned true }
+// No note can go round the claim in `ring`.
+claim never uses Speaker.play except [chimes.ring]
 
 const config = site.Config { base: "./" }
 

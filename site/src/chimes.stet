@@ -55,8 +55,11 @@ fn ring_run(notes: [Int]) {
 }
 
 // Notes count up the scale from E above middle C, and the delay is in seconds.
-fn ring(note: Int, delay: F64) {
-  if @is_muted.value { return }
+pub fn ring(note: Int, delay: F64) {
+  // A browser keeps the notes that it won't play yet, and later plays them all at once.
+  claim before Speaker.play(_, _) { Speaker.is_allowed() returned true }
+
+  if @is_muted.value or not Speaker.is_allowed() { return }
   semitones = 12 * note.floor_div(scale.size) + scale[note.floor_mod(scale.size)]
   Speaker.play(329.6 * (F64(semitones) / 12.0).exp2(), delay)
 }
