@@ -179,3 +179,11 @@ test "a press that's interrupted, in any way, draws nothing more and is one step
   tab.click("Undo")
   expect stroke_path(tab) == "M0 0"
 }
+
+test "a press on the middle of the line cuts it back, even when the pen is dry" {
+  tab = open_tab("/")
+  draw(tab, [(0, 4), (0, 0), (3, 0), (4, 1), (4, 2), (3, 3), (1, 3)])
+  expect gauges(tab)[0] == "0 of 12 drops"
+  tap(tab, 0, 3)
+  expect stroke_path(tab) == "M0 160L0 120"
+}
