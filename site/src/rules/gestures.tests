@@ -1,4 +1,5 @@
 import ./grid { line_through }
+import ./plates
 import ./samples { drawn }
 
 data Outcome { dots: List<Dot>, refusal: Refusal? }
@@ -88,5 +89,24 @@ test "a gesture that isn't refused ends where it was aimed" (moves: List<(Gestur
 
     has_wandered = gesture == :drag and stroke.dots == before
     expect refusal is not none or has_wandered or stroke.nib() == Dot(x, y)
+  }
+}
+
+test "a press on the line takes the pen there, unless it runs dry on the way" (turns: [u8; 30]) {
+  set_time_limit(2m)
+  puzzle = plates.all[Int(turns[0]) % plates.all.size].puzzle()
+  var stroke = Stroke(puzzle)
+  for turn in turns[1..] {
+    ways = puzzle.figure.keys().flat_map(segment => [segment.from, segment.to]).filter(dot => {
+      nib = stroke.nib() else return true
+      nib.is_beside(dot) and is_open(stroke, [nib, dot])
+    })
+
+    if ways.is_empty() or stroke.add(ways[Int(turn) % ways.size]) is not none { break }
+    for dot in stroke.dots {
+      var after = copy stroke
+      _ = press(edit after, dot)
+      expect after.nib() == dot or (stroke.ink_left() > 0 and after.ink_left() == 0)
+    }
   }
 }
