@@ -23,7 +23,7 @@ pub view Help(on.close) {
     </ol>
     <h3 class="caption">"Mouse or finger"</h3>
     <p>
-      "Drag through the dots, or tap the corners. Drag back to rub out. Press either end of your line to carry on from there, or its middle to cut it back."
+      "Drag through the dots, or tap the corners. Drag back to rub out. Press either end of your line to carry on from there, or its middle to cut it back. If the pen can draw straight there along the figure, it does that instead."
     </p>
     <h3 class="caption">"Keyboard"</h3>
     <p>

@@ -36,7 +36,11 @@ pub fn put_down(edit stroke: Stroke, dot: Dot) -> Refusal? {
 
 pub fn press(edit stroke: Stroke, dot: Dot) -> Refusal? {
   [start, .., nib] = copy stroke.dots else return put_down(edit stroke, dot)
-  if open_route(stroke, nib, dot) is some(route) { return follow(edit stroke, route) }
+  if dot == nib { return none }
+  if stroke.ink_left() > 0 and open_route(stroke, nib, dot) is some(route) {
+    return follow(edit stroke, route)
+  }
+
   position = stroke.dots.find_last_where(other => other == dot) else return stroke.add(dot)
   if dot == start { stroke.turn_round() } else { stroke.keep(position + 1) }
 

@@ -46,6 +46,11 @@ test "a press on the start closes a loop of the figure" {
     == ends([(0, 0), (2, 0), (2, 2), (0, 2), (0, 0)])
 }
 
+test "a press on the nib leaves a closed loop as it is" {
+  corners = [(0, 0), (2, 0), (2, 2), (0, 2), (0, 0)]
+  expect pressed(drawn(corners, ink: each(8, 9)), 0, 0) == ends(corners)
+}
+
 test "two taps are joined only along the figure" {
   var along = drawn([(2, 0)]), across = drawn([(2, 2)])
   join_taps(edit along, [Dot(0, 0)])
