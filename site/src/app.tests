@@ -100,3 +100,12 @@ test "random use doesn't break the page" {
   set_time_limit(3m)
   open_tab("/").run_random_steps(80)
 }
+
+test "Back returns to the plate that a visit began with, once that's solved" {
+  tab = open_tab("/")
+  solve_first_plate(tab)
+  tab.click("Lift the slabs")
+  tab.click("Next plate")
+  tab.back()
+  expect tab.texts(css("h1")) == ["Seeing double"]
+}
