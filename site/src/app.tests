@@ -109,3 +109,14 @@ test "Back returns to the plate that a visit began with, once that's solved" {
   tab.back()
   expect tab.texts(css("h1")) == ["Seeing double"]
 }
+
+test "a reload shows the same screen, whatever has been solved meanwhile" {
+  set_time_limit(2m)
+  tab = open_tab(
+    each("/", "/?from=friend", "/?show=quartz", "/?plate=seeing-double", "/?show=cabinet")
+  )
+  title = tab.texts(css("h1"))
+  solve_first_plate(open_tab("/"))
+  tab.reload()
+  expect title.size == 1 and tab.texts(css("h1")) == title
+}
