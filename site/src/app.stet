@@ -72,11 +72,15 @@ view Screen() {
   }
 }
 
+// It goes on to the plate's own address, so that Back and a reload find it once it's solved.
 view FirstUnsolved() {
-  // This isn't live, or the plate would vanish as soon as it was solved.
-  var id: Text? = answers.unsolved.first()?.id
-
-  if @id is some(id) { <NumberedPlate id={id}/> } else { <Cabinet/> }
+  task go_there {
+    if answers.unsolved.first() is some(plate) {
+      router.replace("?plate={plate.id}")
+    } else {
+      router.replace("?show=cabinet")
+    }
+  }
 }
 
 view NumberedPlate(id: Str) {
