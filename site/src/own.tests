@@ -9,6 +9,12 @@ fn wait_for_slabs(tab: BrowserTab) {
   expect becomes_true(20s, () => tab.is_visible(css("#board")))
 }
 
+fn solve_al(tab: BrowserTab) {
+  cut = cutter.cut([:a, :l]) else panic("there's no puzzle")
+  answer = shortest_answer(cut.puzzle) else panic("there's no answer")
+  draw(tab, answer.map(dot => (dot.x, dot.y)))
+}
+
 test "a name becomes a puzzle, which can be solved" {
   set_time_limit(2m)
   tab = open_tab("/")
@@ -19,9 +25,7 @@ test "a name becomes a puzzle, which can be solved" {
   wait_for_slabs(tab)
   expect tab.texts(css("h1")) == ["A. L."]
 
-  cut = cutter.cut([:a, :l]) else panic("there's no puzzle")
-  answer = shortest_answer(cut.puzzle) else panic("there's no answer")
-  draw(tab, answer.map(dot => (dot.x, dot.y)))
+  solve_al(tab)
   tab.click("Lift the slabs")
   expect tab.is_visible("Cut another") and tab.texts(css(".tally")) == ["0/18"]
   expect tab.stored_keys(:local).is_empty()
@@ -70,4 +74,14 @@ test "three letters that have no puzzle lead to two that have" {
   tab.click("Try HN instead")
   wait_for_slabs(tab)
   expect tab.texts(css("h1")) == ["H. N."]
+}
+
+test "the answer to a puzzle of your own is there when you open its link again" {
+  set_time_limit(2m)
+  tab = open_tab("/?initials=AL")
+  wait_for_slabs(tab)
+  solve_al(tab)
+  tab.visit("/?initials=ada%20lovelace")
+  wait_for_slabs(tab)
+  expect tab.is_visible("Lift the slabs")
 }
