@@ -17,7 +17,7 @@ test "an answer is saved at its last step, however that's made, and not before" 
   set_time_limit(2m)
   tab = open_tab(plate)
   press_all(tab, all_but_one_key)
-  expect gauges(tab)[0] == "1 of 10 drops" and tab.stored_keys(:local).is_empty()
+  expect gauges(tab)[0] == "1 of 10 drops" and tab.stored_keys(:local) == ["stroke/two-crystals"]
   match each(Way.drag, :tap, :touch, :key) {
     :drag => hold(tab, [(4, 5), (4, 6)])
     :tap => tap(tab, 4, 6)

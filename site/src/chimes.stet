@@ -30,6 +30,7 @@ pub view Chimes(game: play) {
   task ring_steps {
     restart on game.stroke.dots
 
+    if not game.has_drawn { return }
     if game.is_solved { ring_run([0, 2, 3, 5, 7, 8, 10]) } else { ring_last_step(game.stroke) }
   }
 

@@ -31,3 +31,11 @@ test "notes that the browser won't play yet aren't stored up"
   press_all(open_tab("/"), "space right right right")
   expect Speaker.play.calls.size == 0
 }
+
+test "a stroke that comes back after a reload rings nothing"
+    with test_tabs, Speaker = FakeSpeaker { allows_sound: true } {
+  tab = open_tab("/")
+  press_all(tab, "space right")
+  tab.reload()
+  expect Speaker.play.calls.size == 2
+}

@@ -1,5 +1,7 @@
 // One plate being played: its page, and the notes and buttons beside it.
 import icons { Icon }
+import json { Json }
+import storage
 import ./board { Board }
 import ./chimes { Chimes }
 import ./game { play }
@@ -10,9 +12,19 @@ import ./rules/plates { Plate }
 import ./rules/slab { Slab }
 import ./words
 
-// `onward` is shown once the slabs have been lifted.
+data SavedStroke { dots: List<(Int, Int)> = [] }
+SavedStroke is Json
+
+// `onward` is shown once the slabs have been lifted. A desk reads its plate's saved stroke only
+// once, so each plate needs a `key` of its own.
 pub view Desk(plate: Plate, caption: Str, onward: view(), children: view(), on.solve: Answer) {
-  live game = play(plate.puzzle(), on.solve: on.solve(value))
+  live saved = storage.slot("stroke/{plate.id}", SavedStroke {})
+  live game = play(
+    plate.puzzle(),
+    @saved.value.dots,
+    on.draw: @saved.set(SavedStroke { dots: value.pairs() }),
+    on.solve: on.solve(value),
+  )
 
   <main class="desk">
     <hgroup>
@@ -60,7 +72,11 @@ view Tools(game: play) {
 }
 
 view Ending(game: play) {
-  <button autofocus class.primary={not game.is_lifted} on.click={game.lift_or_lower()}>
+  <button
+    autofocus={game.has_drawn}
+    class.primary={not game.is_lifted}
+    on.click={game.lift_or_lower()}
+  >
     if game.is_lifted {
       <Icon name={icons.arrow_down_to_line}/>"Lower the slabs"
     } else {

@@ -1,5 +1,5 @@
-import test_tabs { css, open_tab }
-import ./hands { draw, gauges, hold, press_all, stroke_path, tap }
+import test_tabs { css, open_blank_tab, open_tab }
+import ./hands { draw, gauges, hold, press_all, solve_first_plate, stroke_path, tap }
 
 with test_tabs
 
@@ -31,4 +31,41 @@ test "the board comes back as it was left, whatever changed it last" {
   expect stroke_path(later) == stroke_path(tab) and gauges(later) == gauges(tab)
   later.visit("/?plate=seeing-double")
   expect stroke_path(later) == ""
+}
+
+test "a saved stroke that can't be read, or drawn, leaves a blank page that works" {
+  tab = open_blank_tab()
+  dots = each("[[0,", "[[0,0],[2,0]]", "[[0,0],[9000000000,0]]")
+  tab.store(:local, "stroke/strays", `{"dots":` + dots + `}`)
+  tab.visit("/?plate=strays")
+  expect stroke_path(tab) == ""
+  press_all(tab, "space right")
+  expect tab.stored(:local, "stroke/strays") == `{"dots":[[0,0],[1,0]]}`
+}
+
+test "two tabs on one plate leave each other's pens alone, and the later move is kept" {
+  first = open_tab("/")
+  second = open_tab("/")
+  press_all(first, "space right")
+  press_all(second, "space down")
+  first.press("right")
+  expect stroke_path(first) == "M0 0L40 0L80 0" and stroke_path(second) == "M0 0L0 40"
+  second.reload()
+  expect stroke_path(second) == "M0 0L40 0L80 0"
+}
+
+test "a plate that opens solved is in the cabinet, and opens at its title" {
+  tab = open_tab("/")
+  solve_first_plate(tab)
+  tab.store(:local, "answers", none)
+  tab.reload()
+  expect tab.texts(css(".tally")) == ["1/18"] and tab.is_focused(css("h1"))
+}
+
+test "with no room to save, a drag still draws its whole line, and the page says so once" {
+  tab = open_tab("/")
+  tab.set_storage_full(true)
+  solve_first_plate(tab)
+  expect tab.is_visible("Lift the slabs")
+  expect tab.screen().split_text("couldn't be saved").list().size == 2
 }

@@ -7,7 +7,7 @@ import ./rules/attempt { Attempt, Move }
 import ./rules/grid { Dot, Shift }
 import ./rules/puzzle { Puzzle }
 import ./rules/solver { shortest_answer }
-import ./rules/stroke { Refusal }
+import ./rules/stroke { Refusal, Stroke }
 
 // The pointer that holds the pen, where it was last, and the stroke as it found it.
 data Grip { pointer: Int, point: Point, dot: Dot, before: List<Dot>, is_tap: Bool = true }
@@ -15,8 +15,10 @@ data Grip { pointer: Int, point: Point, dot: Dot, before: List<Dot>, is_tap: Boo
 const steps_per_hint = 3
 const first_aim = Dot(0, 0)  // This is the first letter's top left corner.
 
-pub helper play(puzzle: Puzzle, on.solve: Answer) {
-  var attempt = Attempt(puzzle)
+// It starts from `saved`, unless that has been edited into something that can't be drawn.
+pub helper play(puzzle: Puzzle, saved: [(Int, Int)], on.draw: Stroke, on.solve: Answer) {
+  var attempt = Attempt(Stroke.from_pairs(puzzle, saved) else Stroke(puzzle))
+  pub var has_drawn = false         // Whether the stroke has changed since the puzzle was opened.
   pub var refusal: Refusal? = none  // Why the latest move wasn't made.
   pub var aim: Dot? = none          // The dot that's being pointed at, while the pen isn't held.
   var hinted_dots = 0
@@ -32,6 +34,11 @@ pub helper play(puzzle: Puzzle, on.solve: Answer) {
   live answer = shortest_answer(puzzle) else panic("every puzzle has an answer")
   pub live pencil: List<Dot> = @answer[..@hinted_dots]
   pub live has_more_hints = @hinted_dots < @answer.size
+
+  // There may have been room to save the stroke, but not the cabinet's copy.
+  task report_saved_answer {
+    if Answer.of(@stroke) is some(found) { on.solve(found) }
+  }
 
   pub fn press(pointer: Int, point: Point) {
     // A second finger mustn't take the pen from the first.
@@ -101,9 +108,16 @@ pub helper play(puzzle: Puzzle, on.solve: Answer) {
     @aim = if puzzle.sheet.has(dot) { dot } else { none }
   }
 
-  // Every move comes through here, so none can solve the figure without saying so.
+  // Every move comes through here, so none can change the stroke without saying so.
   fn make(move: Move) -> Refusal? {
-    match @attempt.make(move) {
+    before = copy @stroke.dots
+    outcome = @attempt.make(move)
+    if @stroke.dots != before {
+      @has_drawn = true
+      on.draw(@stroke)
+    }
+
+    match outcome {
       :made => {}
       :refused(reason) => return reason
       :solved(found) => on.solve(found)

@@ -28,7 +28,7 @@ test "a name becomes a puzzle, which can be solved" {
   solve_al(tab)
   tab.click("Lift the slabs")
   expect tab.is_visible("Cut another") and tab.texts(css(".tally")) == ["0/18"]
-  expect tab.stored_keys(:local).is_empty()
+  expect tab.stored_keys(:local) == ["stroke/AL"]
 }
 
 test "a friend who opens the link gets the same slabs" {

@@ -1,5 +1,4 @@
 // A stroke that has solved its puzzle. Nothing else can be saved, or shown in the cabinet.
-import ./grid { Dot }
 import ./puzzle { Puzzle }
 import ./stroke { Stroke }
 
@@ -13,8 +12,7 @@ pub fn Answer.of(stroke: Stroke) -> Answer? {
   if stroke.is_solved() { Answer { stroke } } else { none }
 }
 
-// The form in which it's saved.
-pub fn Answer.pairs(self) -> List<(Int, Int)> { @stroke.dots.map(dot => (dot.x, dot.y)) }
+pub fn Answer.pairs(self) -> List<(Int, Int)> { @stroke.pairs() }
 
 // A saved stroke is judged afresh, since it may have been edited, or drawn for an older plate.
 pub fn Answer.from_pairs(puzzle: Puzzle, pairs: [(Int, Int)]) -> Answer? {
@@ -22,7 +20,7 @@ pub fn Answer.from_pairs(puzzle: Puzzle, pairs: [(Int, Int)]) -> Answer? {
     identical(answer.stroke.puzzle, puzzle) and answer.pairs() == pairs
   }
 
-  Answer.of(try Stroke.through(puzzle, pairs.map(((x, y)) => Dot(x, y))))
+  Answer.of(try Stroke.from_pairs(puzzle, pairs))
 }
 
 // Nobody loses an answer because it was judged again.

@@ -3,7 +3,6 @@
 import ./answer { Answer }
 import ./gestures
 import ./grid { Dot }
-import ./puzzle { Puzzle }
 import ./stroke { Refusal, Stroke }
 
 pub type Move =
@@ -21,10 +20,10 @@ pub type Outcome = made | refused(Refusal) | solved(Answer)
 pub type Attempt { pub readonly stroke: Stroke, pub readonly is_lifted: Bool }
   claim if @is_lifted { @stroke.is_solved() }
 
-pub fn Attempt.new(puzzle: Puzzle) -> Attempt {
-  claim identical(result.stroke, Stroke(puzzle)) and not result.is_lifted
+pub fn Attempt.new(stroke: Stroke) -> Attempt {
+  claim identical(result.stroke, stroke) and not result.is_lifted
 
-  Attempt { stroke: Stroke(puzzle), is_lifted: false }
+  Attempt { stroke, is_lifted: false }
 }
 
 pub fn Attempt.make(edit self, move: Move) -> Outcome {
@@ -49,7 +48,7 @@ pub fn Attempt.make(edit self, move: Move) -> Outcome {
 
   if @stroke.is_solved() {
     if move == :lift_or_lower { @is_lifted = not @is_lifted }
-    if move == :start_over { self = Attempt(copy @stroke.puzzle) }
+    if move == :start_over { self = Attempt(Stroke(copy @stroke.puzzle)) }
     return :made
   }
 

@@ -6,7 +6,7 @@ import ./monogram { Initial, Monogram }
 import ./puzzle { Puzzle }
 import ./slab { Slab }
 
-// The id is in the plate's address, and its answer is saved under it.
+// The id is in the plate's address, and its stroke and its answer are saved under it.
 pub data Plate {
   key id: Text,
   title: Text,

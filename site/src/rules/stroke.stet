@@ -59,6 +59,17 @@ pub fn Stroke.through(puzzle: Puzzle, dots: [Dot]) -> Stroke? {
   stroke
 }
 
+// The form in which it's saved.
+pub fn Stroke.pairs(self) -> List<(Int, Int)> { @dots.map(dot => (dot.x, dot.y)) }
+
+pub fn Stroke.from_pairs(puzzle: Puzzle, pairs: [(Int, Int)]) -> Stroke? {
+  Stroke.through(puzzle, pairs.map(((x, y)) => Dot(x, y)))
+}
+
+pub proof fn a_saved_stroke_comes_back(stroke: Stroke) {
+  claim Stroke.from_pairs(stroke.puzzle, stroke.pairs())?.dots == stroke.dots
+}
+
 // Where the pen is, once it has been put down.
 pub fn Stroke.nib(self) -> Dot? { @dots.last() }
 
