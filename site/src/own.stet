@@ -105,6 +105,10 @@ view Stubborn(letters: [Letter]) {
 }
 
 fn plate_for(cut: cutter.Cut) -> Plate {
+  // The desk builds its puzzle from these, so the cutter's claims depend on them.
+  claim result.monogram == cut.monogram
+  claim result.slabs == cut.puzzle.slabs and result.ink == cut.puzzle.ink
+
   Plate {
     id: cut.monogram.spelling(),
     title: cut.monogram.initials.map(initial => "{spell([initial.letter])}.").join(" "),

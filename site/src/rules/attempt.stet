@@ -38,6 +38,7 @@ pub fn Attempt.make(edit self, move: Move) -> Outcome {
 
   // A slip of the hand can't spoil a solved figure.
   claim if was_solved and move != :start_over { @stroke.dots == old @stroke.dots }
+  claim if move == :lift_or_lower { @stroke.dots == old @stroke.dots }
   claim if move == :start_over { @stroke.dots.is_empty() }
   claim if not was_solved and move is :restore(dots) { @stroke.dots == dots }
   claim @is_lifted == match move {

@@ -5,7 +5,11 @@ import ./slab { Slab, Span, are_apart, twins_of }
 // The dots of the page.
 pub data Sheet { x: Span, y: Span }
 
-pub fn Sheet.has(self, dot: Dot) -> Bool { @x.has(dot.x) and @y.has(dot.y) }
+pub fn Sheet.has(self, dot: Dot) -> Bool {
+  claim result == (@x.low <= dot.x <= @x.high and @y.low <= dot.y <= @y.high)
+
+  @x.has(dot.x) and @y.has(dot.y)
+}
 
 spec fn Sheet.holds(self, segment: Segment) -> Bool { @has(segment.from) and @has(segment.to) }
 
