@@ -11,7 +11,7 @@ test "the first plate shows a B under one slab" {
   expect tab.texts(css("h1")) == ["Seeing double"]
   expect tab.name_of(css("#board")) == "A dotted page, with the monogram B"
   expect tab.count(css(".crystal")) == 1
-  expect tab.texts(css(".slabs li")) == ["3 down"]
+  expect tab.texts(css(".slabs li span")) == ["3 down"]
 }
 
 test "each dot under the slab has an arrow that points the way of its twin" {
@@ -28,7 +28,7 @@ test "the next plate starts blank, with its own ink and slab" {
   tab.click("Next plate")
   expect tab.texts(css("h1")) == ["Bare paper"] and tab.is_visible("Plate 2 of {plates.all.size}")
   expect gauges(tab) == ["9 of 9 drops", "0 of 14 steps"] and tab.is_disabled("Undo")
-  expect tab.texts(css(".slabs li")) == ["4 left"]
+  expect tab.texts(css(".slabs li span")) == ["4 left"]
 }
 
 test "an answer is kept in the cabinet, and a later visit opens the first unsolved plate" {
@@ -43,7 +43,7 @@ test "an answer is kept in the cabinet, and a later visit opens the first unsolv
   expect tab.texts(css("a:has(.scrawl) b")) == ["1. Seeing double", "3. Two crystals"]
   expect tab.texts(css("li small"))[..3] == ["Solved", "1 slab", "Solved"]
   tab.click(css("b", text: "3. Two crystals"))
-  expect tab.texts(css(".slabs li")) == ["4 right", "4 left"]
+  expect tab.texts(css(".slabs li span")) == ["4 right", "4 left"]
 }
 
 test "two tabs that are open together keep both of their answers" {

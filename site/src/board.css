@@ -18,8 +18,8 @@ svg > :global(*) { pointer-events: none }
 .dots { stroke: #6c5d43; stroke-width: 3.4; opacity: 0.7 }
 
 /* The twins leave with the slabs, and then the stroke is written out again by hand. */
-.figure, .twins, .dots, .line { transition: opacity 0.9s 0.3s, visibility 1.2s }
+.figure, .slab-marks, .twins, .dots, .line { transition: opacity 0.9s 0.3s, visibility 1.2s }
 .lifted { --write-after: 1.3s }
-.lifted .figure, .lifted .twins { opacity: 0; visibility: hidden }
+.lifted .figure, .lifted .slab-marks, .lifted .twins { opacity: 0; visibility: hidden }
 .lifted .dots { opacity: 0.25 }
 .lifted .line { opacity: 0; transition: opacity 2.2s 1.1s cubic-bezier(0, 0.9, 0.4, 0.85) }

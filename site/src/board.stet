@@ -1,6 +1,6 @@
 // The page that's drawn on.
 import ./game { play }
-import ./pictures/crystal { Crystal, CrystalFills }
+import ./pictures/crystal { Crystal, CrystalFills, Marks }
 import ./pictures/ink
 import ./pictures/lettering { Lettering }
 import ./pictures/scrawl { Scrawl }
@@ -35,6 +35,7 @@ pub view Board(plate: Plate, game: play) {
           <Crystal slab={slab} tint={i} is_lifted={game.is_lifted}/>
         }
       </g>
+      <g class="slab-marks"><Marks puzzle={plate.puzzle()}/></g>
       <g class="figure"><Lettering monogram={plate.monogram}/></g>
       <path class="dots" d={spots(@sheet.dots())}/>
       <g class="twins"><ink.Twins stroke={game.stroke} sight={game.sight}/></g>

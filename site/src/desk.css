@@ -37,8 +37,9 @@ h1 { outline: none }
 .slabs li {
   display: flex;
   align-items: center;
-  gap: 0.35rem;
-  padding: 0.25rem 0.9rem;
+  gap: 0.25rem;
+  padding: 0.25rem 0.7rem;
+  font-size: 0.95em;
   color: var(--tint);
   background: color-mix(in srgb, var(--tint) 16%, transparent);
   clip-path: polygon(0.5rem 0, 100% 0, calc(100% - 0.5rem) 100%, 0 100%);

@@ -6,7 +6,7 @@ import ./board { Board }
 import ./chimes { Chimes }
 import ./game { play }
 import ./keys
-import ./pictures/crystal { ShiftArrow }
+import ./pictures/crystal { MarkIcon, ShiftArrow }
 import ./rules/answer { Answer }
 import ./rules/plates { Plate }
 import ./rules/slab { Slab }
@@ -118,7 +118,11 @@ view SlabList(slabs: [Slab]) {
     <h2 class="caption">"Twins land"</h2>
     <ul class="slabs">
       for i, slab in slabs key i {
-        <li class="tint-{i}"><ShiftArrow shift={slab.shift}/>{words.describe_shift(slab.shift)}</li>
+        <li class="tint-{i}">
+          <MarkIcon position={i}/>
+          <ShiftArrow shift={slab.shift}/>
+          <span>{words.describe_shift(slab.shift)}</span>
+        </li>
       }
     </ul>
   </div>

@@ -1,6 +1,7 @@
 // Reads a puzzle back from the page's SVG, as a player would see it.
 import test_tabs { BrowserTab, css }
 import ./hands { gauges }
+import ./pictures/marks { marks_of }
 import ./pictures/shapes { degrees, outline, polygon }
 import ./rules/grid { Dot, Segment, segments_along }
 import ./rules/puzzle { Puzzle }
@@ -49,13 +50,22 @@ pub fn expect_board_shows(tab: BrowserTab, puzzle: Puzzle) {
   expect target_in(tab, "#board") == puzzle.figure
   expect gauges(tab) == ["{puzzle.ink} of {puzzle.ink} drops", "0 of {puzzle.figure.size} steps"]
 
+  marks = marks_of(puzzle)
   expect tab.count(css(".crystal")) == puzzle.slabs.size
+  expect tab.count(css(".mark")) == puzzle.slabs.size
   for i, slab in puzzle.slabs {
     crystal = ".crystal.tint-{i}"
     expect tab.attribute(css("{crystal} .body"), "d") == polygon(outline(slab))
-    expect tab.texts(css(".slabs .tint-{i}")) == [describe_shift(slab.shift)]
+    expect tab.texts(css(".slabs li.tint-{i} span")) == [describe_shift(slab.shift)]
     turn = "rotate({degrees(slab.shift).to_fixed(0)})"
     expect tab.attribute(css(".slabs .tint-{i} path"), "transform") == turn
+
+    // Its mark is on the page, and again beside its offset.
+    letter = "ABCDEFG"[i..i + 1]
+    place = "[transform='translate({marks[i].place.x * 20}.0 {marks[i].place.y * 20}.0)']"
+    expect tab.texts(css("#board {place} text")) == [letter]
+    expect tab.texts(css(".slabs li.tint-{i} text")) == [letter]
+    expect tab.count(css(".mark-{i} .tie")) == if marks[i].tied_to is none { 0 } else { 1 }
 
     // There's an arrow at each dot that the slab doubles, and at no other.
     arrows = dots.filter(dot => slab.is_over(dot)).map(dot => {

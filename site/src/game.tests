@@ -108,6 +108,7 @@ test "lifting the slabs leaves only the scrawl, and lowering them brings the fig
   expect status(tab)
     == "This scrawl is all that you wrote. The other 9 steps were a trick of the light."
   expect becomes_true(5s, () => not tab.is_visible(css(".twins")))
+  expect not tab.is_visible(css(".mark"))
 
   // The stroke's last step goes up from (0, 1) to (0, 0).
   expect (tab.attribute(css(".scrawl path:first-child"), "d") else "").ends_with(
@@ -115,6 +116,7 @@ test "lifting the slabs leaves only the scrawl, and lowering them brings the fig
   )
   tab.click("Lower the slabs")
   expect becomes_true(5s, () => tab.is_visible(css(".twins")))
+  expect tab.is_visible(css(".mark"))
   expect tab.count(css(".lifted, .scrawl")) == 0 and tab.count(css(".twin")) == 12
 }
 
@@ -132,7 +134,7 @@ test "each twin has the tint of the slab that made it, wherever it lands" {
   draw(tab, [(0, 1), (0, 0), (2, 2), (3, 1)])
   expect tab.attribute(css(".twin.tint-0"), "d") == "M160 0L160 40"
   expect tab.attribute(css(".twin.tint-1"), "d") == "M160 0L120 40"
-  expect tab.texts(css(".slabs .tint-1")) == ["1 right, 1 up"]
+  expect tab.texts(css(".slabs .tint-1 span")) == ["1 right, 1 up"]
 }
 
 test "hints pencil in an answer bit by bit, and use no ink" {

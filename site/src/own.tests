@@ -85,3 +85,30 @@ test "the answer to a puzzle of your own is there when you open its link again" 
   wait_for_slabs(tab)
   expect tab.is_visible("Lift the slabs")
 }
+
+test "on a phone, each of AMK's six offsets can be matched to its slab by its mark" {
+  set_time_limit(2m)
+  tab = open_tab("/?initials=AMK")
+  tab.resize(360, 740)
+  wait_for_slabs(tab)
+  expect tab.texts(css(".slabs li")) == [
+    "A 8 left, 3 up",
+    "B 4 up",
+    "C 4 right, 1 up",
+    "D 4 right, 3 up",
+    "E 8 right, 3 down",
+    "F 8 right, 1 up",
+  ]
+
+  expect tab.texts(css("#board .mark")) == ["A", "B", "C", "D", "E", "F"]
+  expect tab.bounding_boxes(css(".mark-face rect")).all(box => box.height >= 12.0)
+  expect not tab.overflows_horizontally(css("html, header, main"))
+}
+
+test "a mark with no room on its slab is tied to it" {
+  set_time_limit(2m)
+  tab = open_tab("/?initials=AFK")
+  wait_for_slabs(tab)
+  expect_board_shows(tab, cutter.cut([:a, :f, :k])?.puzzle else panic("there's no puzzle"))
+  expect tab.attribute(css(".mark-1 .tie"), "d") == "M100.0 140.0L83.0 157.0"
+}

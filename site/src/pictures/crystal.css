@@ -22,4 +22,9 @@
 .side-2, .side-4 { fill: var(--tint); fill-opacity: 0.5 }
 .side-3 { fill: var(--tint-deep); fill-opacity: 0.3 }
 
+.mark-face rect { fill: #fff; stroke: var(--tint-deep); stroke-width: 1.4 }
+.mark-face text { fill: var(--ink); font: 700 23px var(--font-sans); text-anchor: middle }
+.tie { stroke: var(--ink); stroke-width: 2.5 }
+
+.mark-icon { width: 1.3em }
 .shift-arrow { width: 1.1em; fill: none; stroke: currentColor; stroke-width: 2.2 }

@@ -1,7 +1,8 @@
 // A slab of calcite, as it looks from above.
 import ../rules/grid { Shift }
-import ../rules/puzzle { Sheet }
+import ../rules/puzzle { Puzzle, Sheet }
 import ../rules/slab { Slab }
+import ./marks { mark_letter, marks_of }
 import ./shapes { Point, corners, degrees, outline, polygon }
 
 // Every crystal in a picture shares these fills.
@@ -49,6 +50,39 @@ pub view Crystal(slab: Slab, tint: Int, is_lifted: Bool) {
         transform="translate({Point.at(dot).text()}) rotate({degrees(slab.shift).to_fixed(0)})"
       />
     }
+  </g>
+}
+
+// The letters that tell a puzzle's slabs apart, for those who can't go by their tints.
+pub view Marks(puzzle: Puzzle) {
+  for i, mark in marks_of(puzzle) key i {
+    at = mark.place.point()
+    <g class="mark mark-{i}">
+      if mark.tied_to is some(dot) {
+        <path class="tie" d="M{at.text()}L{at.toward(Point.at(dot), 0.85).text()}"/>
+      }
+      <g transform="translate({at.text()})"><MarkFace position={i}/></g>
+    </g>
+  }
+}
+
+// The same mark by itself, to go beside its slab's offset.
+pub view MarkIcon(position: Int) {
+  <svg
+    class="mark-icon"
+    viewBox="-13 -13 26 26"
+    role="img"
+    aria-label="Slab {mark_letter(position)}"
+  >
+    <MarkFace position={position}/>
+  </svg>
+}
+
+// It just fits between two lines of the figure that are a step apart.
+view MarkFace(position: Int) {
+  <g class="mark-face tint-{position}">
+    <rect x="-12" y="-12" width="24" height="24" rx="6"/>
+    <text y="8">{mark_letter(position)}</text>
   </g>
 }
 
