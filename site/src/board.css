@@ -15,7 +15,7 @@ svg > :global(*) { pointer-events: none }
 
 /* It's painted after the slabs to keep it sharp, and blended so that it seems to be under them. */
 .figure { mix-blend-mode: multiply }
-.dots { stroke: #6c5d43; stroke-width: 3.4; opacity: 0.7 }
+.dots { stroke: #4d4029; stroke-width: 3.4; opacity: 0.7 }
 
 /* The twins leave with the slabs, and then the stroke is written out again by hand. */
 .figure, .slab-marks, .twins, .dots, .line { transition: opacity 0.9s 0.3s, visibility 1.2s }

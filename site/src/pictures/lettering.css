@@ -1,6 +1,6 @@
 .letter { fill: none }
-.edge { stroke: #7d6a48; stroke-width: 14.5 }
-.wash { stroke: #e6d2a0; stroke-width: 12.5 }
+.edge { stroke: #4a4f5c; stroke-width: 14.5 }
 
-/* Letters that cross are easier to read in different tones. */
-.letter-1 .wash { stroke: #cfd2d6 }
+/* The slabs have all the hues, so the letters are gray. Those that cross differ in tone. */
+.wash { stroke: #adbad2; stroke-width: 12.5 }
+.letter-1 .wash { stroke: #dfe1e4 }
