@@ -111,7 +111,7 @@ fn plate_for(cut: cutter.Cut) -> Plate {
 
   Plate {
     id: cut.monogram.spelling(),
-    title: cut.monogram.initials.map(initial => "{spell([initial.letter])}.").join(" "),
+    title: cut.monogram.title(),
     story: "These slabs were cut for these letters alone. There's just enough ink, and not a drop more.",
     monogram: cut.monogram,
     slabs: cut.puzzle.slabs,

@@ -62,6 +62,11 @@ pub fn Monogram.figure(self) -> Set<Segment> {
 
 pub fn Monogram.spelling(self) -> Text { spell(@initials.map(initial => initial.letter)) }
 
+// As in "A. L."
+pub fn Monogram.title(self) -> Text {
+  @initials.map(initial => "{spell([initial.letter])}.").join(" ")
+}
+
 pub fn spell(letters: [Letter]) -> Text {
   letters.map(letter => letter.name.upper_ascii()).join("")
 }

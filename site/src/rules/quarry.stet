@@ -1,0 +1,60 @@
+// The quarry's fixed puzzles. They're listed in full, and not cut afresh, so that they open at once
+// and no change to the cutter can move them.
+import ./grid { Shift }
+import ./monogram { Initial, Letter, Monogram }
+import ./plates { Plate }
+import ./slab { Slab, Span }
+
+pub table Grade | title: Str | story: Str {
+  gentle        | "Gentle"   | "Two letters, and a few strokes that look right until the ink runs out."
+  tricky        | "Tricky"   | "Dozens of false trails, and steps whose twins would stray."
+  fiendish      | "Fiendish" | "A hundred false trails or more, and still only one scrawl."
+}
+
+const gentle_listing: Str = embed "../plates/gentle.txt"
+const tricky_listing: Str = embed "../plates/tricky.txt"
+const fiendish_listing: Str = embed "../plates/fiendish.txt"
+
+const by_grade: List<List<Plate>> = [
+  read_listing(:gentle, gentle_listing),
+  read_listing(:tricky, tricky_listing),
+  read_listing(:fiendish, fiendish_listing),
+]
+
+// In the order of their numbers. Each one's id is like "tricky-7".
+pub fn Grade.plates(self) -> List<Plate> { by_grade[Int(self)] }
+
+fn read_listing(grade: Grade, listing: Str) -> List<Plate> {
+  lines = listing.lines()
+  List.filled_by(lines.size, i => read_plate("{grade.name}-{i + 1}", lines[i]))
+}
+
+// A line has where each letter stands, the ink, and each slab's four spans and its shift, as in
+// "a 0 0, l 4 2; 13; 3 8 1 5 6 12 0 7 by -4 2, 0 4 -1 3 -1 3 -3 5 by -1 1".
+fn read_plate(id: Str, line: Str) -> Plate {
+  [initials, ink, slabs] = line.split(';').list() else panic("{id} should have three parts")
+  monogram = Monogram { initials: initials.split(',').list().map(read_initial) }
+  Plate {
+    id,
+    title: monogram.title(),
+    story: "Only one scrawl makes this figure, and it takes every drop of the ink.",
+    monogram,
+    slabs: slabs.split(',').list().map(read_slab),
+    ink: Size(number(ink.trim())),
+  }
+}
+
+fn read_initial(text: Str) -> Initial {
+  [name, x, y] = text.words().list() else panic("{text} isn't an initial")
+  Initial(Letter.from_name(name) else panic("{name} isn't a letter"), number(x), number(y))
+}
+
+fn read_slab(text: Str) -> Slab {
+  words = text.words().list()
+  [_, _, _, _, _, _, _, _, "by", right, down] = words else panic("{text} isn't a slab")
+  spans = words[..8].chunks(2).map(ends => Span { low: number(ends[0]), high: number(ends[1]) })
+  shift = Shift(number(right), number(down))
+  Slab { x: spans[0], y: spans[1], sum: spans[2], difference: spans[3], shift }
+}
+
+fn number(word: Str) -> Int { word.to_int() else panic("{word} isn't a number") }
