@@ -9,11 +9,21 @@ Answers is Json
 
 live saved = storage.slot("answers", Answers {})
 
+// These are kept apart, so that damage to them can't empty the cabinet.
+live quarried = storage.slot("quarry", Answers {})
+
 pub fn save(plate: Plate, answer: Answer) {
   require answer.stroke.puzzle == plate.puzzle()
 
   pairs = answer.pairs()
   @saved.change(it => it.by_plate[plate.id] = copy pairs)
+}
+
+pub fn save_quarried(plate: Plate, answer: Answer) {
+  require answer.stroke.puzzle == plate.puzzle()
+
+  pairs = answer.pairs()
+  @quarried.change(it => it.by_plate[plate.id] = copy pairs)
 }
 
 pub fn find(plate: Plate) -> Answer? {

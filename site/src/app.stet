@@ -11,6 +11,7 @@ import ./desk { Desk }
 import ./help { Help }
 import ./keys { focus_board }
 import ./own { OrderForm, OwnPlate }
+import ./quarry { QuarryPuzzle }
 import ./rules/monogram { initials_of, spell }
 import ./rules/plates
 import ./speaker { Speaker, WebAudio }
@@ -63,6 +64,8 @@ view Screen() {
     } else {
       <OrderForm/>
     }
+  } else if router.query("quarry") is some(id) {
+    <QuarryPuzzle key={id} id={id}/>
   } else {
     match router.query("show") else "" {
       "cabinet" => <Cabinet/>

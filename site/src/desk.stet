@@ -1,7 +1,9 @@
 // One plate being played: its page, and the notes and buttons beside it.
+import browser
 import icons { Icon }
 import json { Json }
 import storage
+import widgets/toasts
 import ./board { Board }
 import ./chimes { Chimes }
 import ./game { play }
@@ -126,4 +128,20 @@ view SlabList(slabs: [Slab]) {
       }
     </ul>
   </div>
+}
+
+pub view CopyLink() {
+  <button class="ghost" on.click={copy_link()}>
+    <Icon name={icons.link}/>"Copy a link to this puzzle"
+  </button>
+}
+
+action copy_link() {
+  skip if running
+
+  if await Clipboard.write(window.location.href) {
+    toasts.show("The link is copied.", kind: :success)
+  } else {
+    toasts.show("This browser wouldn't copy it. Use the link in the address bar.", kind: :warning)
+  }
 }

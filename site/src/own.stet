@@ -1,10 +1,7 @@
 // Puzzles that are cut to order, from someone's own initials.
-import browser
-import icons { Icon }
 import router
 import worker
-import widgets/toasts
-import ./desk { Desk }
+import ./desk { CopyLink, Desk }
 import ./pictures/lettering { Lettering }
 import ./rules/cutter
 import ./rules/monogram { Initial, Letter, Monogram, initials_of, spell }
@@ -86,9 +83,7 @@ pub view OwnPlate(letters: List<Letter>) {
       view onward() {
         <a class="button primary" href="?show=initials">"Cut another"</a>
       }
-      <button class="ghost" on.click={copy_link()}>
-        <Icon name={icons.link}/>"Copy a link to this puzzle"
-      </button>
+      <CopyLink/>
     </Desk>
   }
 }
@@ -116,15 +111,5 @@ fn plate_for(cut: cutter.Cut) -> Plate {
     monogram: cut.monogram,
     slabs: cut.puzzle.slabs,
     ink: cut.puzzle.ink,
-  }
-}
-
-action copy_link() {
-  skip if running
-
-  if await Clipboard.write(window.location.href) {
-    toasts.show("The link is copied.", kind: :success)
-  } else {
-    toasts.show("This browser wouldn't copy it. Use the link in the address bar.", kind: :warning)
   }
 }

@@ -24,6 +24,15 @@ const by_grade: List<List<Plate>> = [
 // In the order of their numbers. Each one's id is like "tricky-7".
 pub fn Grade.plates(self) -> List<Plate> { by_grade[Int(self)] }
 
+// The grade of the puzzle with just this id, and its position there.
+pub fn locate(id: Str) -> (Grade, Int)? {
+  for grade in Grade.all {
+    if grade.plates().find_where(plate => plate.id == id) is some(i) { return (grade, i) }
+  }
+
+  none
+}
+
 fn read_listing(grade: Grade, listing: Str) -> List<Plate> {
   lines = listing.lines()
   List.filled_by(lines.size, i => read_plate("{grade.name}-{i + 1}", lines[i]))
