@@ -1,16 +1,26 @@
-// The strokes that have solved plates, which are kept in the browser.
+// The strokes that have solved plates and the quarry's puzzles, which are kept in the browser.
 import json { Json }
 import storage
 import ./rules/answer { Answer }
 import ./rules/plates { Plate }
+import ./rules/quarry { Grade }
 
 data Answers { by_plate: Map<Text, List<(Int, Int)>> = Map() }
 Answers is Json
 
-live saved = storage.slot("answers", Answers {})
+fn Answers.find(self, plate: Plate) -> Answer? {
+  pairs = try @by_plate.get(plate.id)
+  Answer.from_pairs(plate.puzzle(), pairs)
+}
 
-// These are kept apart, so that damage to them can't empty the cabinet.
+// The quarry's are kept apart, so that damage to them can't empty the cabinet.
+live saved = storage.slot("answers", Answers {})
 live quarried = storage.slot("quarry", Answers {})
+
+// A slot goes on holding a change that there was no room for. These are never changed, so they
+// hold only what has really been saved.
+live really_saved = storage.slot("answers", Answers {})
+live really_quarried = storage.slot("quarry", Answers {})
 
 pub fn save(plate: Plate, answer: Answer) {
   require answer.stroke.puzzle == plate.puzzle()
@@ -26,9 +36,11 @@ pub fn save_quarried(plate: Plate, answer: Answer) {
   @quarried.change(it => it.by_plate[plate.id] = copy pairs)
 }
 
-pub fn find(plate: Plate) -> Answer? {
-  pairs = try @saved.value.by_plate.get(plate.id)
-  Answer.from_pairs(plate.puzzle(), pairs)
+pub fn find(plate: Plate) -> Answer? { @really_saved.value.find(plate) }
+
+// One for each of the grade's puzzles, in order.
+pub fn find_quarried(grade: Grade) -> List<Answer?> {
+  grade.plates().map(plate => @really_quarried.value.find(plate))
 }
 
 pub live unsolved = plates.all.filter(plate => find(plate) is none)

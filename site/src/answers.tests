@@ -68,3 +68,14 @@ test "if there's no room to save an answer, the page says so, and the slabs can 
   tab.click("Lift the slabs")
   expect stored(tab) is none and tab.count(css(".scrawl")) == 1
 }
+
+test "an answer that there was no room for counts only once it has been saved" {
+  set_time_limit(2m)
+  tab = open_tab(plate)
+  tab.set_storage_full(true)
+  press_all(tab, "{all_but_one_key} down")
+  expect tab.texts(css(".tally")) == ["0/18"]
+  tab.set_storage_full(false)
+  press_all(tab, "r ctrl+z")
+  expect tab.texts(css(".tally")) == ["1/18"] and stored(tab) == saved_text
+}

@@ -11,7 +11,7 @@ import ./desk { Desk }
 import ./help { Help }
 import ./keys { focus_board }
 import ./own { OrderForm, OwnPlate }
-import ./quarry { QuarryPuzzle }
+import ./quarry { Quarry, QuarryPuzzle }
 import ./rules/monogram { initials_of, spell }
 import ./rules/plates
 import ./speaker { Speaker, WebAudio }
@@ -69,6 +69,7 @@ view Screen() {
   } else {
     match router.query("show") else "" {
       "cabinet" => <Cabinet/>
+      "quarry" => <Quarry/>
       "initials" => <OrderForm/>
       else => <FirstUnsolved/>
     }

@@ -14,13 +14,15 @@ import ./rules/plates { Plate }
 import ./rules/slab { Slab }
 import ./words
 
-data SavedStroke { dots: List<(Int, Int)> = [] }
+pub data SavedStroke { dots: List<(Int, Int)> = [] }
 SavedStroke is Json
+
+pub fn stroke_key(plate: Plate) -> Text { "stroke/{plate.id}" }
 
 // `onward` is shown once the slabs have been lifted. A desk reads its plate's saved stroke only
 // once, so each plate needs a `key` of its own.
 pub view Desk(plate: Plate, caption: Str, onward: view(), children: view(), on.solve: Answer) {
-  live saved = storage.slot("stroke/{plate.id}", SavedStroke {})
+  live saved = storage.slot(stroke_key(plate), SavedStroke {})
   live game = play(
     plate.puzzle(),
     @saved.value.dots,

@@ -1,7 +1,69 @@
 // The quarry's screens.
+import storage
 import ./answers
-import ./desk { CopyLink, Desk }
-import ./rules/quarry { locate }
+import ./desk { CopyLink, Desk, SavedStroke, stroke_key }
+import ./pictures/lettering { Lettering }
+import ./pictures/scrawl { Scrawl }
+import ./pictures/shapes { Frame }
+import ./rules/answer { Answer }
+import ./rules/plates { Plate }
+import ./rules/puzzle { sheet_for }
+import ./rules/quarry { Grade, locate }
+import ./rules/stroke { Stroke }
+
+pub view Quarry() {
+  <main>
+    <hgroup>
+      <h1>"The quarry"</h1>
+      <p class="story">"Each of these has just one scrawl. Take them in any order."</p>
+    </hgroup>
+    for grade in Grade.all { <GradeTiles grade={grade}/> }
+  </main>
+}
+
+view GradeTiles(grade: Grade) {
+  live found = answers.find_quarried(grade)
+
+  <section aria-label={grade.title}>
+    <h2>
+      {grade.title}
+      " "
+      <span class="count">"{@found.count(answer => answer is not none)} of {@found.size}"</span>
+    </h2>
+    if @found.find_where(answer => answer is none) is some(i) {
+      <a class="button primary" href="?quarry={grade.plates()[i].id}">"Carry on"</a>
+    }
+    <p class="story">{grade.story}</p>
+    <ol>
+      for i, plate in grade.plates() {
+        <li><Tile plate={plate} number={i + 1} answer={@found[i]}/></li>
+      }
+    </ol>
+  </section>
+}
+
+view Tile(plate: Plate, number: Int, answer: Answer?) {
+  live kept = storage.slot(stroke_key(plate), SavedStroke {})
+  live is_begun =
+    @kept.value.dots.size > 1 and Stroke.from_pairs(plate.puzzle(), @kept.value.dots) is not none
+  live frame = Frame.around(sheet_for(plate.monogram.figure(), []))
+
+  <a class="tile" class.solved={answer is not none} href="?quarry={plate.id}">
+    <b>{number}</b>
+    <svg viewBox={@frame.view_box()} aria-hidden="true">
+      if answer is some(solved) {
+        <Scrawl dots={solved.stroke.dots}/>
+      } else {
+        <g class="figure"><Lettering monogram={plate.monogram}/></g>
+      }
+    </svg>
+    if answer is not none {
+      <span class="sr-only">"Solved"</span>
+    } else if @is_begun {
+      <small>"Begun"</small>
+    }
+  </a>
+}
 
 pub view QuarryPuzzle(id: Str) {
   if locate(id) is some((grade, i)) {
@@ -16,5 +78,6 @@ pub view QuarryPuzzle(id: Str) {
     </Desk>
   } else {
     <p class="alert warning" role="alert">"There's no such puzzle, so here's the whole quarry."</p>
+    <Quarry/>
   }
 }

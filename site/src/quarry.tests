@@ -1,9 +1,33 @@
-import test_tabs { BrowserTab, css, open_blank_tab, open_tab, role }
+import json
+import test_tabs { BrowserTab, becomes_true, css, open_blank_tab, open_tab, role }
 import ./eyes { expect_board_shows, ink_on_board, lines_of, target_in }
-import ./hands { draw, press_all, stroke_path }
+import ./hands { draw, press_all, stroke_path, tap }
 import ./rules/quarry { Grade }
+import ./rules/solver { shortest_answer }
 
 with test_tabs
+
+fn answer_to(grade: Grade, number: Int) -> List<(Int, Int)> {
+  dots = shortest_answer(grade.plates()[number - 1].puzzle()) else panic("there's no answer")
+  dots.map(dot => (dot.x, dot.y))
+}
+
+fn solve(tab: BrowserTab, grade: Grade, number: Int) {
+  tab.visit("/?quarry={grade.name}-{number}")
+  draw(tab, answer_to(grade, number))
+  expect tab.is_visible("Lift the slabs")
+}
+
+fn store_answers(tab: BrowserTab, answers: [(Text, List<(Int, Int)>)]) {
+  entries = answers.map(((id, dots)) => "\"{id}\":{json.encode(dots)}")
+  tab.store(:local, "quarry", `{"by_plate":{` + entries.join(",") + `}}`)
+}
+
+fn tallies(tab: BrowserTab) -> List<Text> { tab.texts(css(".count")) }
+
+fn tile(id: Str) -> Text { ".tile[href$='quarry={id}']" }
+
+fn carry_on(grade: Str) -> Text { css("section[aria-label='{grade}'] a", text: "Carry on") }
 
 test "an address opens its puzzle, with just the figure, slabs and ink that it's judged by" {
   set_time_limit(5m)
@@ -39,4 +63,145 @@ test "its link can be copied" {
 
 test "an older link isn't taken over by a quarry puzzle that it also names" {
   expect open_tab("/?plate=strays&quarry=tricky-7").texts(css("h1")) == ["Mind the strays"]
+}
+
+test "a first visit shows three grades of 50 tiles, and Carry on opens a grade's first" {
+  set_time_limit(2m)
+  tab = open_tab("/?show=quarry")
+  expect tab.texts(css("h2")) == ["Gentle 0 of 50", "Tricky 0 of 50", "Fiendish 0 of 50"]
+  for grade in Grade.all {
+    tiles = tab.texts(css("section[aria-label='{grade.title}'] .tile"))
+    expect tiles == List.filled_by(50, i => "{i + 1}")
+    for number in 1..=50 {
+      expect tab.texts(css(tile("{grade.name}-{number}"))) == ["{number}"]
+    }
+  }
+
+  expect tab.count(css(".scrawl")) == 0 and tab.stored_keys(:local).is_empty()
+  tab.click(carry_on("Fiendish"))
+  expect tab.address() == "/?quarry=fiendish-1" and tab.is_visible("Fiendish 1 of 50")
+  tab.back()
+  tab.click(css(tile("tricky-43")))
+  expect tab.is_visible("Tricky 43 of 50")
+}
+
+test "any other address says that there's no such puzzle, and shows the quarry" {
+  set_time_limit(2m)
+  id = each("gentle-0", "gentle-51", "gentle-07", "easy-1", "Gentle-1", "gentle-%2B1", "strays", "")
+  tab = open_tab("/?quarry={id}")
+  expect tab.texts(role(:alert)) == ["There's no such puzzle, so here's the whole quarry."]
+  expect tab.texts(css("h1")) == ["The quarry"] and tab.count(css(".tile")) == 150
+}
+
+test "a tile says Begun once a step is drawn, and keeps its scrawl after Draw again" {
+  set_time_limit(3m)
+  answer = answer_to(:tricky, 7)
+  tab = open_tab("/?quarry=tricky-7")
+  quarry = open_tab("/?show=quarry")
+  tap(tab, answer[0].0, answer[0].1)
+  expect stroke_path(tab) != "" and quarry.texts(css(tile("tricky-7"))) == ["7"]
+
+  draw(tab, answer[..3])
+  expect quarry.texts(css(".tile:has(small)")) == ["7 Begun"]
+  expect quarry.texts(css(tile("tricky-7"))) == ["7 Begun"]
+  tab.reload()
+  expect lines_of(tab, "#board .stroke")[0].map(dot => (dot.x, dot.y)) == answer[..3]
+
+  draw(tab, answer[2..])
+  tab.click("Lift the slabs")
+  revealed = tab.attribute(css(".scrawl path:first-child"), "d") else panic("there's no scrawl")
+  tab.click("Draw again")
+  draw(tab, answer[..2])
+  tab.reload()
+  expect lines_of(tab, "#board .stroke")[0].map(dot => (dot.x, dot.y)) == answer[..2]
+
+  tab.visit("/?show=quarry")
+  expect tab.attribute(css("{tile("tricky-7")} .scrawl path:first-child"), "d") == revealed
+  expect not tab.has_text(css("main"), "Begun") and tab.count(css(".scrawl")) == 1
+  expect tallies(tab) == ["0 of 50", "1 of 50", "0 of 50"]
+}
+
+test "a kept stroke that can't be drawn doesn't count as begun" {
+  tab = open_blank_tab()
+  tab.store(:local, "stroke/gentle-1", `{"dots":[[0,0],[2,0]]}`)
+  tab.store(:local, "stroke/gentle-2", `{"dots":[[0,`)
+  tab.store(:local, "stroke/gentle-3", `{"dots":[[0,0],[1,0]]}`)
+  tab.visit("/?show=quarry")
+  expect tab.texts(css(".tile:has(small)")) == ["3 Begun"]
+}
+
+test "a saved answer counts only if it solves its own puzzle, and doesn't spoil the others" {
+  tab = open_blank_tab()
+  first = answer_to(:gentle, 1)
+  store_answers(tab, [
+    ("gentle-1", first[..first.size - 1]),
+    ("gentle-2", answer_to(:gentle, 2)),
+    ("gentle-3", answer_to(:gentle, 2)),
+    ("fiendish-9", answer_to(:fiendish, 9)),
+  ])
+
+  tab.visit("/?show=quarry")
+  expect tallies(tab) == ["1 of 50", "0 of 50", "1 of 50"]
+  expect tab.texts(css(".tile:has(.scrawl) b")) == ["2", "9"]
+  tab.click(carry_on("Gentle"))
+  expect tab.is_visible("Gentle 1 of 50") and stroke_path(tab) == ""
+}
+
+test "two tabs that solve different puzzles keep both answers" {
+  set_time_limit(2m)
+  first = open_tab("/?quarry=gentle-1")
+  second = open_tab("/?quarry=tricky-2")
+  (one, two) = (answer_to(:gentle, 1), answer_to(:tricky, 2))
+  draw(first, one[..one.size - 1])
+  draw(second, two)
+  draw(first, one[one.size - 2..])
+  second.visit("/?show=quarry")
+  expect tallies(second) == ["1 of 50", "1 of 50", "0 of 50"]
+}
+
+test "nor is an answer lost by a tab that hadn't heard of it" {
+  set_time_limit(2m)
+  tab = open_tab("/?quarry=gentle-1")
+  other = json.encode(answer_to(:gentle, 2))
+  tab.store(:local, "quarry", `{"by_plate":{"gentle-2":` + other + `}}`, is_heard: false)
+  draw(tab, answer_to(:gentle, 1))
+  tab.visit("/?show=quarry")
+  expect tallies(tab)[0] == "2 of 50"
+}
+
+test "if there's no room to save an answer, the page says so, and it isn't counted" {
+  set_time_limit(2m)
+  tab = open_tab("/?show=quarry")
+  tab.click(carry_on("Gentle"))
+  answer = answer_to(:gentle, 1)
+  draw(tab, answer[..answer.size - 1])
+  tab.set_storage_full(true)
+  draw(tab, answer[answer.size - 2..])
+  expect tab.is_visible("Your changes couldn't be saved on this device.")
+  tab.back()
+  expect tallies(tab)[0] == "0 of 50"
+}
+
+test "a puzzle of your own with the same initials has its own stroke and answer" {
+  set_time_limit(3m)
+  tab = open_blank_tab()
+  solve(tab, :gentle, 1)
+  solved = stroke_path(tab)
+  expect tab.texts(css("h1")) == ["F. R."]
+  tab.visit("/?initials=FR")
+  expect becomes_true(20s, () => stroke_path(tab) == "")
+  press_all(tab, "space down")
+  expect stroke_path(tab) == "M0 0L0 40"
+  tab.visit("/?quarry=gentle-1")
+  expect tab.is_visible("Lift the slabs") and stroke_path(tab) == solved
+
+  expect Grade.gentle.plates()[1].title == "P. R."
+  tab.visit("/?initials=PR")
+  expect becomes_true(20s, () => tab.is_visible("Hint"))
+  while tab.is_enabled("Hint") { tab.click("Hint") }
+
+  draw(tab, lines_of(tab, ".lead")[0].map(dot => (dot.x, dot.y)))
+  expect tab.is_visible("Lift the slabs")
+  tab.visit("/?show=quarry")
+  expect tab.texts(css(tile("gentle-2"))) == ["2"] and tallies(tab)[0] == "1 of 50"
 }

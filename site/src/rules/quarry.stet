@@ -22,7 +22,7 @@ const by_grade: List<List<Plate>> = [
 ]
 
 // In the order of their numbers. Each one's id is like "tricky-7".
-pub fn Grade.plates(self) -> List<Plate> { by_grade[Int(self)] }
+pub fn Grade.plates(self) -> [Plate] { by_grade[Int(self)] }
 
 // The grade of the puzzle with just this id, and its position there.
 pub fn locate(id: Str) -> (Grade, Int)? {
