@@ -1,4 +1,5 @@
 // The quarry's screens.
+import icons { Icon }
 import storage
 import ./answers
 import ./desk { CopyLink, Desk, SavedStroke, stroke_key }
@@ -8,7 +9,7 @@ import ./pictures/shapes { Frame }
 import ./rules/answer { Answer }
 import ./rules/plates { Plate }
 import ./rules/puzzle { sheet_for }
-import ./rules/quarry { Grade, locate }
+import ./rules/quarry { Grade, locate, next_unsolved }
 import ./rules/stroke { Stroke }
 
 pub view Quarry() {
@@ -73,11 +74,23 @@ pub view QuarryPuzzle(id: Str) {
       caption="{grade.title} {i + 1} of {grade.plates().size}"
       on.solve={answers.save_quarried(plate, value)}
     >
-      view onward() {}
+      view onward() { <LinkOnward grade={grade} after={i}/> }
       <CopyLink/>
     </Desk>
   } else {
     <p class="alert warning" role="alert">"There's no such puzzle, so here's the whole quarry."</p>
     <Quarry/>
+  }
+}
+
+view LinkOnward(grade: Grade, after: Int) {
+  live is_solved = answers.find_quarried(grade).map(answer => answer is not none)
+
+  if next_unsolved(@is_solved, after) is some(i) {
+    <a class="button primary" href="?quarry={grade.plates()[i].id}">
+      "Next puzzle"<Icon name={icons.arrow_right}/>
+    </a>
+  } else {
+    <a class="button primary" href="?show=quarry">"Next puzzle"<Icon name={icons.arrow_right}/></a>
   }
 }

@@ -205,3 +205,37 @@ test "a puzzle of your own with the same initials has its own stroke and answer"
   tab.visit("/?show=quarry")
   expect tab.texts(css(tile("gentle-2"))) == ["2"] and tallies(tab)[0] == "1 of 50"
 }
+
+test "Next puzzle goes round from 50 to the first that's unsolved" {
+  set_time_limit(3m)
+  tab = open_blank_tab()
+  for number in [1, 2, 49, 50] { solve(tab, :gentle, number) }
+
+  expect not tab.is_visible("Next puzzle")
+  tab.click("Lift the slabs")
+  tab.click("Next puzzle")
+  expect tab.is_visible("Gentle 3 of 50") and stroke_path(tab) == ""
+  tab.visit("/?show=quarry")
+  expect tallies(tab) == ["4 of 50", "0 of 50", "0 of 50"] and tab.texts(css(".tally")) == ["0/18"]
+}
+
+test "Next puzzle goes forward past a solved one, before it goes back for an earlier one" {
+  set_time_limit(2m)
+  tab = open_blank_tab()
+  store_answers(tab, [("tricky-8", answer_to(:tricky, 8))])
+  solve(tab, :tricky, 7)
+  tab.click("Lift the slabs")
+  tab.click("Next puzzle")
+  expect tab.address() == "/?quarry=tricky-9"
+}
+
+test "with a whole grade solved, Next puzzle opens the quarry, and the grade has no Carry on" {
+  set_time_limit(2m)
+  tab = open_blank_tab()
+  store_answers(tab, List.filled_by(49, i => ("gentle-{i + 1}", answer_to(:gentle, i + 1))))
+  solve(tab, :gentle, 50)
+  tab.click("Lift the slabs")
+  tab.click("Next puzzle")
+  expect tab.address() == "/?show=quarry" and tallies(tab) == ["50 of 50", "0 of 50", "0 of 50"]
+  expect tab.count(carry_on("Gentle")) == 0 and tab.count(carry_on("Tricky")) == 1
+}

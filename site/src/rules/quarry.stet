@@ -33,6 +33,22 @@ pub fn locate(id: Str) -> (Grade, Int)? {
   none
 }
 
+// The first unsolved position after this one, going round from the last to the first. It's never
+// this one, which is still unsolved if there was no room for its answer.
+pub fn next_unsolved(is_solved: [Bool], after: Int) -> Int? {
+  require 0 <= after < is_solved.size
+
+  for i in after + 1..is_solved.size {
+    if not is_solved[i] { return i }
+  }
+
+  for i in 0..after {
+    if not is_solved[i] { return i }
+  }
+
+  none
+}
+
 fn read_listing(grade: Grade, listing: Str) -> List<Plate> {
   lines = listing.lines()
   List.filled_by(lines.size, i => read_plate("{grade.name}-{i + 1}", lines[i]))

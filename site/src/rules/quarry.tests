@@ -82,3 +82,11 @@ test "each id stands for the figure, slabs and ink that it always has" {
   pins = Grade.all.map(grade => codec.hex(sha256(grade.plates().map(describe).join("\n"))[..4]))
   expect pins.join(" ") == "de1c5f7e 54ae54d5 e99d155e"
 }
+
+test next_unsolved {
+  [false, true, true, false, false], 1 => 3
+  [true, false, false, true, true], 3  => 1
+  [false, true], 1                     => 0
+  [true, true, true], 0                => none
+  [true, false, true], 1               => none
+}
