@@ -37,17 +37,20 @@ view Page() {
       <nav>
         <a class="button ghost" href="?show=cabinet">
           <Icon name={icons.layout_grid}/>
-          <span class="label">"Cabinet"</span>
+          <span>"Cabinet"</span>
           <span class="tally">"{answers.solved_count}/{plates.all.size}"</span>
         </a>
+        <a class="button ghost" href="?show=quarry">
+          <Icon name={icons.pickaxe}/><span>"Quarry"</span>
+        </a>
         <a class="button ghost" href="?show=initials">
-          <Icon name={icons.gem}/><span class="label">"Cut your own"</span>
+          <Icon name={icons.gem}/><span>"Cut your own"</span>
         </a>
         <button class="ghost" on.click={@shows_help = true}>
-          <Icon name={icons.circle_question_mark}/><span class="label">"How to play"</span>
+          <Icon name={icons.circle_question_mark}/><span>"How to play"</span>
         </button>
-        <SoundButton/>
       </nav>
+      <SoundButton/>
     </header>
     <Screen/>
     if @shows_help { <Help on.close={close_help()}/> }
@@ -82,7 +85,7 @@ view FirstUnsolved() {
     if answers.unsolved.first() is some(plate) {
       router.replace("?plate={plate.id}")
     } else {
-      router.replace("?show=cabinet")
+      router.replace("?show=quarry")
     }
   }
 }

@@ -1,6 +1,7 @@
-import test_tabs { css, open_blank_tab, open_tab, role }
+import json
+import test_tabs { becomes_true, css, open_blank_tab, open_tab, role }
 import ./eyes { ink_on_board, target_in }
-import ./hands { draw, gauges, solve_first_plate }
+import ./hands { draw, gauges, solve_first_plate, stroke_path }
 import ./rules/plates
 import ./rules/solver { shortest_answer }
 
@@ -82,14 +83,19 @@ test "the whole game can be played through" {
   }
 
   expect tab.count(css(".scrawl")) == 18 and tab.texts(css(".tally")) == ["18/18"]
-  tab.visit("/")
   expect tab.is_visible("Every plate is solved, and not one of them says what it seems to.")
+  tab.visit("/")
+  expect tab.address() == "/?show=quarry"
 }
 
 test "each screen fits a small phone, and opens at its top" {
+  set_time_limit(2m)
   tab = open_blank_tab()
   tab.resize(320, 600)
-  for address in ["/", "/?plate=bragg", "/?show=cabinet", "/?show=initials"] {
+  for address in [
+    "/", "/?plate=bragg", "/?show=cabinet", "/?show=initials", "/?show=quarry", "/?quarry=easy-1",
+    "/?quarry=fiendish-49",
+  ] {
     tab.visit(address)
     expect not tab.overflows_horizontally(css("html, header, main"))
     expect tab.bounding_box(css("header")).y == 0.0
@@ -119,4 +125,55 @@ test "a reload shows the same screen, whatever has been solved meanwhile" {
   solve_first_plate(open_tab("/"))
   tab.reload()
   expect title.size == 1 and tab.texts(css("h1")) == title
+}
+
+test "the header's words can be read at any width, and lead to the quarry" {
+  set_time_limit(2m)
+  tab = open_tab("/")
+  for width in [1280, 930, 929, 610, 600, 360] {
+    tab.resize(width, 740)
+    expect tab.texts(css("nav span"))
+      == ["Cabinet", "0/18", "Quarry", "Cut your own", "How to play"]
+    words = tab.bounding_boxes(css("nav span"))
+    expect words.all(box => box.width > 20.0 and box.height >= 13.0 and box.y == words[0].y)
+    expect not tab.overflows_horizontally(css("html, header, nav, nav > *"))
+  }
+
+  tab.click("Quarry")
+  expect tab.address() == "/?show=quarry" and tab.texts(css("h1")) == ["The quarry"]
+}
+
+// The answers as they were stored before there was a quarry.
+fn old_storage(except: Str) -> Text {
+  entries = plates.all.filter(plate => plate.id != except).map(plate => {
+    dots = shortest_answer(plate.puzzle()) else panic("there's no answer")
+    "\"{plate.id}\":{json.encode(dots.map(dot => (dot.x, dot.y)))}"
+  })
+
+  `{"by_plate":{` + entries.join(",") + `}}`
+}
+
+test "what was saved before the quarry stays, and 18 answers lead the bare address there" {
+  set_time_limit(2m)
+  tab = open_blank_tab()
+  tab.store(:local, "answers", old_storage(""))
+  tab.store(:local, "stroke/AL", `{"dots":[[0,6],[0,5],[0,4]]}`)
+  tab.visit("/")
+  expect tab.address() == "/?show=quarry" and tab.texts(css(".tally")) == ["18/18"]
+  expect tab.texts(css(".count")) == ["0 of 50", "0 of 50", "0 of 50"]
+  tab.visit("/?initials=AL")
+  expect becomes_true(20s, () => stroke_path(tab) == "M0 240L0 200L0 160")
+  expect tab.texts(css(".slabs li span")) == ["4 left, 2 down", "1 left, 1 down", "4 left, 4 up"]
+
+  tab.store(:local, "answers", old_storage("only-once"))
+  tab.visit("/")
+  expect tab.address() == "/?plate=only-once" and tab.is_visible("Plate 5 of 18")
+}
+
+test "damage to the quarry's answers leaves the cabinet's alone" {
+  tab = open_blank_tab()
+  tab.store(:local, "answers", old_storage(""))
+  tab.store(:local, "quarry", `{"by_plate":{"gentle-1":[[0,`)
+  tab.visit("/?show=quarry")
+  expect tab.texts(css(".tally")) == ["18/18"] and tab.count(css(".tile")) == 150
 }
