@@ -11,7 +11,7 @@
 
 .shadow { fill: none; stroke: var(--tint-deep); stroke-width: 5; opacity: 0.35; translate: 2px 4px; filter: blur(3px) }
 .body { fill: var(--tint); opacity: 0.34 }
-.rim { fill: none; stroke: var(--tint-deep); stroke-width: 0.8; opacity: 0.7 }
+.rim { fill: none; stroke: var(--tint-deep); stroke-width: 1.6; opacity: 0.85 }
 .cracks { fill: none; stroke: #fff; stroke-width: 0.7; opacity: 0.65 }
 .grain { fill: none; stroke: var(--tint-deep); stroke-width: 1.1; opacity: 0.75 }
 
