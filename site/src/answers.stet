@@ -9,6 +9,16 @@ data Answers { by_plate: Map<Text, List<(Int, Int)>> = Map() }
 Answers is Json
 
 fn Answers.find(self, plate: Plate) -> Answer? {
+  // A puzzle counts as solved only by the dots under its own id, and only if they solve it.
+  claim if result is some(answer) {
+    answer.stroke.is_solved() and @by_plate.get(plate.id) == answer.pairs()
+  }
+
+  claim if result is some(answer) { answer.stroke.puzzle.figure == plate.monogram.figure() }
+  claim if result is some(answer) {
+    answer.stroke.puzzle.slabs == plate.slabs and answer.stroke.puzzle.ink == plate.ink
+  }
+
   pairs = try @by_plate.get(plate.id)
   Answer.from_pairs(plate.puzzle(), pairs)
 }

@@ -17,8 +17,14 @@ pub fn Place.point(self) -> Point { Point(F64(@x * pitch / 2), F64(@y * pitch / 
 
 // One for each slab, in the same order.
 pub fn marks_of(puzzle: Puzzle) -> List<Mark> {
+  claim result.size == puzzle.slabs.size
+  claim every mark in result { mark.place.hides_nothing_of(puzzle) }
+
   var free = clear_places(puzzle), marks = List<Mark>()
   for slab in puzzle.slabs {
+    invariant every place in free { place.hides_nothing_of(puzzle) }
+    invariant every mark in marks { mark.place.hides_nothing_of(puzzle) }
+
     others = puzzle.slabs.filter(other => other != slab)
     choices = free.filter(place => others.all(other => place.depth_in(other) < 0))
     place = choices.min_by(place => place.rank(slab, others)) else panic("the margin has room")
@@ -30,8 +36,28 @@ pub fn marks_of(puzzle: Puzzle) -> List<Mark> {
   marks
 }
 
-// The places that are at least half a step, across or down, from every dot and from the figure.
+// Whether it's at least half a step, across or down, from a point that's in 40ths of a step.
+spec fn Place.keeps_off(self, x: Int, y: Int) -> Bool {
+  (20 * @x - x).abs() >= 20 or (20 * @y - y).abs() >= 20
+}
+
+spec fn Place.keeps_off_all_of(self, step: Segment) -> Bool {
+  every part in 0..=40 {
+    @keeps_off(
+      40 * step.from.x + part * (step.to.x - step.from.x),
+      40 * step.from.y + part * (step.to.y - step.from.y),
+    )
+  }
+}
+
+spec fn Place.hides_nothing_of(self, puzzle: Puzzle) -> Bool {
+  every dot: Dot { @keeps_off(40 * dot.x, 40 * dot.y) }
+    and every step in puzzle.figure { @keeps_off_all_of(step) }
+}
+
 fn clear_places(puzzle: Puzzle) -> List<Place> {
+  claim every place in result { place.hides_nothing_of(puzzle) }
+
   var places = List<Place>()
   for y in 2 * puzzle.sheet.y.low..=2 * puzzle.sheet.y.high {
     for x in 2 * puzzle.sheet.x.low..=2 * puzzle.sheet.x.high {
@@ -46,6 +72,8 @@ fn clear_places(puzzle: Puzzle) -> List<Place> {
 
 // A diagonal also passes too close to the middle of each side of its square.
 fn Place.is_clear_of(self, step: Segment) -> Bool {
+  claim if result and (@x % 2 != 0 or @y % 2 != 0) { @keeps_off_all_of(step) }
+
   distance = (step.from.x + step.to.x - @x).abs() + (step.from.y + step.to.y - @y).abs()
   is_diagonal = step.from.x != step.to.x and step.from.y != step.to.y
   distance > if is_diagonal { 1 } else { 0 }

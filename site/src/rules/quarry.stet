@@ -26,6 +26,11 @@ pub fn Grade.plates(self) -> [Plate] { by_grade[Int(self)] }
 
 // The grade of the puzzle with just this id, and its position there.
 pub fn locate(id: Str) -> (Grade, Int)? {
+  claim if result is some((grade, i)) { grade.plates().get(i)?.id == id }
+  claim if result is none {
+    every grade: Grade { grade.plates().all(plate => plate.id != id) }
+  }
+
   for grade in Grade.all {
     if grade.plates().find_where(plate => plate.id == id) is some(i) { return (grade, i) }
   }
@@ -37,6 +42,16 @@ pub fn locate(id: Str) -> (Grade, Int)? {
 // this one, which is still unsolved if there was no room for its answer.
 pub fn next_unsolved(is_solved: [Bool], after: Int) -> Int? {
   require 0 <= after < is_solved.size
+  claim (result is none) == every i in 0..is_solved.size { i == after or is_solved[i] }
+
+  // Nobody is sent to a puzzle that they've solved, or past one that they haven't.
+  claim if result is some(next) { is_solved.get(next) == false and next != after }
+  claim if result is some(next) {
+    every i in 0..is_solved.size {
+      is_passed = if next > after { after < i < next } else { i > after or i < next }
+      if is_passed { is_solved[i] }
+    }
+  }
 
   for i in after + 1..is_solved.size {
     if not is_solved[i] { return i }
