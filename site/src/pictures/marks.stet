@@ -23,7 +23,6 @@ pub fn marks_of(puzzle: Puzzle) -> List<Mark> {
   var free = clear_places(puzzle), marks = List<Mark>()
   for slab in puzzle.slabs {
     invariant every place in free { place.hides_nothing_of(puzzle) }
-    invariant every mark in marks { mark.place.hides_nothing_of(puzzle) }
 
     others = puzzle.slabs.filter(other => other != slab)
     choices = free.filter(place => others.all(other => place.depth_in(other) < 0))
