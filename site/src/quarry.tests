@@ -239,3 +239,11 @@ test "with a whole grade solved, Next puzzle opens the quarry, and the grade has
   expect tab.address() == "/?show=quarry" and tallies(tab) == ["50 of 50", "0 of 50", "0 of 50"]
   expect tab.count(carry_on("Gentle")) == 0 and tab.count(carry_on("Tricky")) == 1
 }
+
+test "on a phone, a tile far down the quarry opens its puzzle at the top" {
+  set_time_limit(2m)
+  tab = open_tab("/?show=quarry")
+  tab.resize(360, 640)
+  tab.click(css(tile("fiendish-50")))
+  expect tab.is_visible("Fiendish 50 of 50") and tab.bounding_box(css("header")).y == 0.0
+}
