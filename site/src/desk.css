@@ -25,6 +25,7 @@ h1 { outline: none }
 .remark.amiss { color: #ff9d8f }
 
 .buttons { display: flex; flex-wrap: wrap; gap: 0.5rem }
+.buttons.tools { display: grid; grid-template-columns: 1fr 1fr }
 .buttons > * { flex: auto; min-height: 2.8rem }
 .buttons > :not(.primary) { background: #ffffff14; border: 1px solid #ffffff24 }
 .buttons > :not(.primary, :disabled):hover { background: #ffffff26 }

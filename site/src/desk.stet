@@ -40,7 +40,7 @@ pub view Desk(plate: Plate, caption: Str, onward: view(), children: view(), on.s
     <section class="notes" aria-label="Progress">
       <Gauges game={@game}/>
       <SlabList slabs={plate.slabs}/>
-      <p class="remark" class.amiss={not @game.sight.strays.is_empty()} role="status">
+      <p class="remark" class.amiss={@game.has_strays} role="status">
         {
           if @game.is_lifted {
             words.reveal_remark(@game.stroke)
@@ -49,7 +49,7 @@ pub view Desk(plate: Plate, caption: Str, onward: view(), children: view(), on.s
           }
         }
       </p>
-      <div class="buttons">
+      <div class="buttons" class.tools={not @game.is_solved}>
         if @game.is_solved { <Ending game={@game}/> } else { <Tools game={@game}/> }
       </div>
       if not @game.is_solved and not @game.pencil.is_empty() {
@@ -66,6 +66,9 @@ pub view Desk(plate: Plate, caption: Str, onward: view(), children: view(), on.s
 view Tools(game: play) {
   <button disabled={not game.can_undo} on.click={game.take_back()}>
     <Icon name={icons.undo_2}/>"Undo"
+  </button>
+  <button disabled={not game.has_strays} on.click={game.rub_out_strays()}>
+    <Icon name={icons.brush_cleaning}/>"Rub out strays"
   </button>
   <button disabled={game.stroke.dots.is_empty()} on.click={game.start_over()}>
     <Icon name={icons.eraser}/>"Start over"

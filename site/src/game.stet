@@ -29,6 +29,7 @@ pub helper play(puzzle: Puzzle, saved: [(Int, Int)], on.draw: Stroke, on.solve: 
   pub live is_lifted = @attempt.is_lifted
   pub live sight = @stroke.sight()
   pub live is_solved = @stroke.is_solved()
+  pub live has_strays = not @sight.strays.is_empty()
   pub live can_undo = @history.can_undo()
 
   live answer = shortest_answer(puzzle) else panic("every puzzle has an answer")
@@ -153,6 +154,13 @@ pub helper play(puzzle: Puzzle, saved: [(Int, Int)], on.draw: Stroke, on.solve: 
     var dots = copy @stroke.dots
     @history.undo(edit dots)
     @refusal = make(:restore(dots))
+  }
+
+  pub fn rub_out_strays() {
+    let_go()
+    before = copy @stroke.dots
+    @refusal = make(:rub_out_strays)
+    remember(before)
   }
 
   pub fn start_over() {

@@ -1,4 +1,4 @@
-.help { width: min(36rem, 100vw - 2rem); max-width: none; background: #1a2730 }
+.help { width: min(44rem, 100vw - 2rem); max-width: none; background: #1a2730 }
 h2 { font: 1.7rem var(--font-heading); outline: none }
 h3 { margin: 1.1rem 0 0.2rem }
 ol { margin: 0.7rem 0 0; font: 1.08rem/1.4 var(--font-heading) }

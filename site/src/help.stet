@@ -25,6 +25,10 @@ pub view Help(on.close) {
     <p>
       "Drag through the dots, or tap the corners. Drag back to rub out. Press either end of your line to carry on from there, or its middle to cut it back. If the pen can draw straight there along the figure, it does that instead."
     </p>
+    <h3 class="caption">"Strays"</h3>
+    <p>
+      "“Rub out strays” takes away each step that's outside the figure, or whose twin is. If that would break your line, the longest line that's left stays."
+    </p>
     <h3 class="caption">"Keyboard"</h3>
     <p>
       "Move to a dot, and press Space to put the pen down. Pressing it again picks the pen up, or once you've drawn, switches ends."

@@ -4,7 +4,7 @@ import widgets/shortcuts { Command }
 import ./game { play }
 import ./rules/grid { Shift }
 
-pub type Move = step(Shift) | toggle_pen | undo | start_over | hint
+pub type Move = step(Shift) | toggle_pen | undo | rub_out_strays | start_over | hint
 
 // Space isn't among these, since they work even while a button has the focus.
 pub const commands: List<Command<Move>> = [
@@ -17,6 +17,7 @@ pub const commands: List<Command<Move>> = [
   Command { id: :step(Shift(-1, 1)), label: "Down and left", keys: "z" },
   Command { id: :step(Shift(1, 1)), label: "Down and right", keys: "c" },
   Command { id: :undo, label: "Undo", keys: "mod+z" },
+  Command { id: :rub_out_strays, label: "Rub out strays", keys: "o" },
   Command { id: :start_over, label: "Start over", keys: "r" },
   Command { id: :hint, label: "Hint", keys: "h" },
 ]
@@ -54,6 +55,11 @@ pub fn run(move: Move, game: play) {
     :step(shift) => game.step(shift)
     :toggle_pen => game.toggle_pen()
     :undo => game.take_back()
+    :rub_out_strays => {
+      // With no stray, it doesn't even end a drag, or move the focus.
+      if not game.has_strays { return }
+      game.rub_out_strays()
+    }
     :start_over => game.start_over()
     :hint => game.hint()
   }

@@ -83,13 +83,13 @@ test "the keys that the help lists work once it's closed" {
   expect stroke_path(tab) == "M0 0L40 0"
 }
 
-type Detour = help | sound | undo | start_over | background
+type Detour = help | sound | undo | rub_out_strays | start_over | background
 
 test "a player can go straight back to the keys, whatever else they've used" {
   set_time_limit(3m)
   tab = open_tab("/")
   tab.press("space")
-  match each(Detour.help, :sound, :undo, :start_over, :background) {
+  match each(Detour.help, :sound, :undo, :rub_out_strays, :start_over, :background) {
     :help => {
       tab.press("r")
       tab.press_in("How to play", "enter")
@@ -100,6 +100,10 @@ test "a player can go straight back to the keys, whatever else they've used" {
       tab.click("Turn the sound off")
     }
     :undo => tab.press_in("Undo", "enter")
+    :rub_out_strays => {
+      tab.press("c")
+      tab.click("Rub out strays")
+    }
     :start_over => tab.click("Start over")
     :background => {
       tab.press("r")

@@ -3,6 +3,7 @@
 import ./answer { Answer }
 import ./gestures
 import ./grid { Dot }
+import ./strays { rub_out_strays }
 import ./stroke { Refusal, Stroke }
 
 pub type Move =
@@ -12,6 +13,7 @@ pub type Move =
   | join_taps(before: List<Dot>)
   | toggle_pen(aim: Dot)
   | restore(List<Dot>)
+  | rub_out_strays
   | start_over
   | lift_or_lower
 
@@ -68,6 +70,7 @@ fn draw(edit stroke: Stroke, move: Move) -> Refusal? {
     :restore(dots) => {
       stroke = Stroke.through(copy stroke.puzzle, dots) else panic("it was drawn before")
     }
+    :rub_out_strays => rub_out_strays(edit stroke)
     :start_over => stroke.keep(0)
     :lift_or_lower => {}
   }
