@@ -1,4 +1,5 @@
-import test_tabs { BrowserTab, becomes_true, css, open_tab }
+import json
+import test_tabs { BrowserTab, becomes_true, css, open_blank_tab, open_tab }
 import ./eyes { lines_of }
 import ./hands { draw, gauges, hold, point, press_all, solve_first_plate, status, stroke_path, tap }
 import ./rules/grid { line_through }
@@ -166,4 +167,22 @@ test "the help lists its key" {
   tab = open_tab("/")
   tab.click("How to play")
   expect tab.texts(css(".keys > div")).has("Rub out strays O")
+}
+
+// No cut puzzle has more ways through it than BHR, and this was its worst stroke in a long search.
+test "the most tangled stroke that's known is rubbed out too" {
+  set_time_limit(5m)
+  tab = open_blank_tab()
+  dots = line_through([
+    (3, 0), (4, 1), (4, 2), (3, 3), (4, 4), (4, 5), (6, 5), (6, 3), (3, 3), (3, 5), (4, 5), (6, 7),
+    (6, 5), (7, 4), (7, 3), (6, 2), (6, 3), (7, 2), (3, 2), (3, 3), (2, 3), (2, 6), (3, 6), (4, 5),
+    (4, 6), (3, 5), (3, 7),
+  ])
+
+  tab.store(:local, "stroke/BHR", `{"dots":` + json.encode(dots.map(dot => (dot.x, dot.y))) + "}")
+  tab.visit("/?initials=BHR")
+  expect becomes_true(60s, () => tab.is_visible("Hint"))
+  expect gauges(tab)[0] == "0 of 39 drops"
+  tab.click("Rub out strays")
+  expect gauges(tab)[0] == "6 of 39 drops" and strays(tab) == 0
 }
