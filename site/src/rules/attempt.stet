@@ -42,6 +42,11 @@ pub fn Attempt.make(edit self, move: Move) -> Outcome {
   claim if was_solved and move != :start_over { @stroke.dots == old @stroke.dots }
   claim if move == :lift_or_lower { @stroke.dots == old @stroke.dots }
   claim if move == :start_over { @stroke.dots.is_empty() }
+  claim if move == :rub_out_strays { @stroke.sight().strays.is_empty() }
+  claim if move == :rub_out_strays {
+    every step in @stroke.segments() { (old @stroke).segments().has(step) }
+  }
+
   claim if not was_solved and move is :restore(dots) { @stroke.dots == dots }
   claim @is_lifted == match move {
     :lift_or_lower => was_solved and not old @is_lifted
