@@ -115,7 +115,6 @@ fn longest_line(puzzle: Puzzle, ways: [Way]) -> Stroke {
   starts = Set.of(ways.map(way => way.from))
   for start in starts {
     invariant line.dots.is_empty() and identical(line.puzzle, puzzle)
-    invariant identical(longest.puzzle, puzzle) and keeps_to(longest, ways)
     invariant every other: Stroke {
       if identical(other.puzzle, puzzle) and keeps_to(other, ways) and other.dots.size > 1 {
         _rest.has(other.dots[0]) or other.dots.size <= longest.dots.size
