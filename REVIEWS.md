@@ -61,3 +61,85 @@ All but the last two follow from what README.md says, but could hurt a player.
 - All 17,576 links of three initials, against slow/links.txt. Some 40 odd names and addresses, and
   Back while a puzzle was being cut.
 - Full storage, blocked storage, answers that were cut short, and saved strokes that can't be drawn.
+
+## 2027-01-08, a second look, of 21e7498
+
+Four more bugs were found, and they're given worst first. The code hasn't changed since the review
+above, so its bug is still open. All were seen on the built site, in Chromium, with nothing saved at
+the start. The window was 1280 by 800, unless it's said otherwise.
+
+### Bug 1: Back shows an old stroke, and the next press loses the newer one
+
+**Input.** Use just one tab, in a browser whose back/forward cache is on, as Chromium's is by
+default. Open `?initials=AL`. Open `?show=initials` from the address bar or a bookmark, and not by
+the page's own link. Enter AL, and solve it by dragging (1, 1), (2, 0), (4, 2), (4, 8), (8, 8). Press
+Back twice, which returns to `?initials=AL`.
+
+**The right answer.** It's solved, at "22 of 22 steps". README.md says that "every puzzle opens with
+its stroke as you left it", and makes an exception only for two tabs.
+
+**What it did.** The board is blank, at "0 of 22 steps". A reload at once shows the answer. But one
+press on (0, 6) replaces it for good, and neither Undo nor a reload brings it back.
+
+A plate's unfinished stroke goes the same way. Open the bare address twice, as by a bookmark, draw
+(0, 6), (0, 0), (3, 0), and press Back. Plate 1 is blank, and one press loses those nine steps.
+
+### Bug 2: after one failed save, a tab can stop saving answers without a word
+
+**Input.** Open `?quarry=gentle-1`, fill the site's storage, and solve it. Dismiss the notice that
+it couldn't be saved, and free the storage. Solve `?quarry=tricky-1` in a second tab, and close that.
+Back in the first tab, go on by "Next puzzle", and solve Gentle 2, 3 and 4. Choose Draw again on the
+last, and open `?show=quarry`.
+
+**The right answer.** Gentle 2, 3 and 4 count, since there's room for them. README.md says that an
+answer is stored at once, or else the page says that there's no room, and that a solved tile keeps
+its scrawl after Draw again. The quarry's ticket says that two tabs keep both of their answers.
+
+**What it did.** It said "The figure is whole" each time, showed no notice, and saved none of the
+three answers. The quarry reads "0 of 50" for Gentle, with 2 and 3 marked "Begun". Those two count
+once they're opened again after a reload, but **Gentle 4's answer is lost**. The plates do the same.
+Without the second tab's answer, every plate was saved once there was room, even the one that failed.
+
+### Bug 3: in a dark high-contrast theme, the figure can't be seen
+
+**Input.** Turn on forced colors with a dark scheme, as Windows' dark contrast themes do. I emulated
+that, by `forced-colors: active` and `prefers-color-scheme: dark`. Open `?plate=bare-paper`.
+
+**The right answer.** The whole U shows, as it does in a light contrast theme. The game is to cover
+the target, so a player has to be able to see it.
+
+**What it did.** The paper is black, and every part of the figure that isn't under a slab is
+invisible. Only the U's right stem shows. Plate 1's B loses its lower half, and Tricky 7 loses much
+of its M. The revealed scrawl is dark navy on black.
+
+### Bug 4: double-clicking a tile can rub out the stroke that it opens
+
+**Input.** On `?quarry=gentle-2`, drag (0, 3), (0, 0), (3, 0), (3, -3), (6, -3), (7, -2), (7, -1),
+(6, 0), (4, 0), (5, 1). Click "Quarry", and double-click the middle of Gentle 2's tile, with about
+150 ms between the clicks.
+
+**The right answer.** It opens as it was left, at "2 of 20 drops" and "31 of 33 steps". The player
+only chose a tile, and README.md says that every puzzle opens with its stroke as you left it.
+
+**What it did.** It opens at "16 of 20 drops" and "8 of 33 steps", with 14 of the 18 steps gone, and
+saves that. Undo brings them back, but not after a reload. With each Gentle puzzle two steps from
+solved, a double-click on its tile cut back 5 of the 50: numbers 2, 3, 5, 11 and 23.
+
+### For the owner to decide
+
+- **Some real names are refused for their punctuation.** "Jean-Paul Sartre" is JS, but "J.-P. Sartre"
+  gets "A monogram needs two or three initials, from A to Z." So do "A & B" and "Robert “Bob” Smith".
+- **The notice that a save failed outlasts the trouble.** It stays until it's dismissed, even once
+  there's room again and the answer has been saved.
+
+### What else was tried, and held
+
+- 155 cut puzzles, most of them from the tangled letters, each solved by the keyboard in a 390 by 844
+  window, along its hints in reverse. Each had the initials asked for, took its last drop, and opened
+  within two seconds.
+- The built site in folders with a space, an accent, a dot or a percent sign in their names, with and
+  without the last slash or `index.html`. Cutting a puzzle while the site's files couldn't be
+  fetched, and again once they could.
+- Caps Lock, Ctrl+Z on a Russian layout, a right click during a drag, and turning a phone between two
+  drags. A double-click on "Next puzzle" pressed none of the next puzzle's buttons.
+- Back to a place far down the quarry, and Chromium's automatic dark mode.
