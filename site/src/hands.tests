@@ -1,5 +1,5 @@
 // What a player does on the page, and what they can read from it, in dots.
-import test_tabs { BrowserTab, css }
+import test_tabs { BrowserTab, becomes_true, css, open_blank_tab, wait }
 
 pub fn point(tab: BrowserTab, x: Int, y: Int) {
   tab.point_at(css("#board"), F64(x * 40), F64(y * 40))
@@ -19,6 +19,26 @@ pub fn draw(tab: BrowserTab, corners: [(Int, Int)]) {
 }
 
 pub fn tap(tab: BrowserTab, x: Int, y: Int) { draw(tab, [(x, y)]) }
+
+pub fn open_phone() -> BrowserTab {
+  tab = open_blank_tab()
+  tab.add_touch_screen()
+  tab.resize(390, 664)
+  tab
+}
+
+// Taps each dot with a finger.
+pub fn touch(tab: BrowserTab, dots: [(Int, Int)]) {
+  for (x, y) in dots {
+    tab.finger_down(css("#board"), F64(x * 40), F64(y * 40))
+    wait(80ms)
+    tab.finger_up()
+  }
+}
+
+pub fn wait_for_slabs(tab: BrowserTab) {
+  expect becomes_true(20s, () => tab.is_visible(css("#board")))
+}
 
 pub fn press_all(tab: BrowserTab, keys: Str) {
   for key in keys.words() { tab.press(key) }

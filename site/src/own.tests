@@ -1,13 +1,9 @@
 import test_tabs { BrowserTab, becomes_true, css, open_tab, role }
 import ./eyes { expect_board_shows }
-import ./hands { draw }
+import ./hands { draw, wait_for_slabs }
 import ./rules/solver { shortest_answer }
 
 with test_tabs
-
-fn wait_for_slabs(tab: BrowserTab) {
-  expect becomes_true(20s, () => tab.is_visible(css("#board")))
-}
 
 fn solve_al(tab: BrowserTab) {
   cut = cutter.cut([:a, :l]) else panic("there's no puzzle")
