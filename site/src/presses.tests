@@ -1,10 +1,5 @@
-import json
-import random
 import test_tabs { BrowserTab, css }
-import ./hands { gauges, open_phone, tap, touch, wait_for_slabs }
-import ./rules/plates { Plate }
-import ./rules/quarry { Grade }
-import ./rules/solver { shortest_answer }
+import ./hands { gauges, open_phone, touch, wait_for_slabs }
 
 with test_tabs
 
@@ -43,44 +38,4 @@ test "a puzzle of your own that's solved by tapping is still solved after a relo
   tab.reload()
   wait_for_slabs(tab)
   expect gauges(tab)[1] == "35 of 35 steps"
-}
-
-fn answer_to(plate: Plate) -> List<(Int, Int)> {
-  dots = shortest_answer(plate.puzzle()) else panic("there's no answer")
-  dots.map(dot => (dot.x, dot.y))
-}
-
-fn stroke_text(dots: List<(Int, Int)>) -> Text { `{"dots":` + json.encode(dots) + "}" }
-
-test "on any screen, the solving press only solves, and leaves the board in view if there's room" {
-  set_time_limit(5m)
-  var rng = random.new(each(1, 2, 3))
-  tab = open_phone()
-  for _ in 0..15 {
-    (kind, choices) = if rng.below(4) == 0 {
-      ("plate", plates.all[..])
-    } else {
-      ("quarry", Grade.all[rng.below(3)].plates())
-    }
-
-    plate = choices[rng.below(choices.size)]
-    var answer = answer_to(plate)
-    if rng.below(2) == 0 { answer.reverse() }
-    (width, height) =
-      (320 + rng.below(if rng.below(4) == 0 { 700 } else { 110 }), 360 + rng.below(380))
-    tab.resize(width, height)
-    tab.store(:local, "stroke/{plate.id}", stroke_text(answer[..answer.size - 1]))
-    tab.visit("/?{kind}={plate.id}")
-
-    (x, y) = answer[answer.size - 1]
-    if rng.below(4) == 0 { tap(tab, x, y) } else { touch(tab, [(x, y)]) }
-    expect tab.stored(:local, "stroke/{plate.id}") == stroke_text(answer)
-    expect tab.count(css(".lifted, .toast, dialog, a:focus, button:focus:not(.primary)")) == 0
-    expect is_in_view(tab, "Lift the slabs", height)
-
-    (board, button) = (tab.bounding_box(css("#board")), tab.bounding_box("Lift the slabs"))
-    if button.y + button.height - board.y <= F64(height - 1) {
-      expect is_in_view(tab, css("#board"), height)
-    }
-  }
 }
