@@ -28,6 +28,8 @@ pub view Board(plate: Plate, game: play) {
       on.pointercancel={game.interrupt(event.id)}
       on.lostpointercapture={game.interrupt(event.id)}
       on.pointerleave={game.leave()}
+      // A tap ends by clicking whatever is then under the finger, and solving may scroll the page.
+      on.touchend={if game.is_solved { event.prevent_default() }}
     >
       <CrystalFills/>
       <g>

@@ -2,6 +2,7 @@
 import browser
 import icons { Icon }
 import json { Json }
+import page
 import storage
 import widgets/toasts
 import ./board { Board }
@@ -13,6 +14,9 @@ import ./rules/answer { Answer }
 import ./rules/plates { Plate }
 import ./rules/slab { Slab }
 import ./words
+
+// The pixels that are left below a button that's scrolled to, if the board can spare them.
+const button_margin = 16.0
 
 pub data SavedStroke { dots: List<(Int, Int)> = [] }
 SavedStroke is Json
@@ -80,7 +84,7 @@ view Tools(game: play) {
 
 view Ending(game: play) {
   <button
-    autofocus={game.has_drawn}
+    on.mount={if game.has_drawn { offer(element) }}
     class.primary={not game.is_lifted}
     on.click={game.lift_or_lower()}
   >
@@ -91,6 +95,16 @@ view Ending(game: play) {
     }
   </button>
   <button on.click={keys.run(:start_over, game)}><Icon name={icons.eraser}/>"Draw again"</button>
+}
+
+// The focus alone would scroll the button to the middle of the window, and the board out of it.
+fn offer(button: HTMLElement) {
+  button.focus(prevent_scroll: true)
+  board = page.rect("#board") else panic("a desk has a board")
+  needed = button.get_bounding_client_rect().bottom - F64(Window.size().1)
+  if needed > 0.0 {
+    window.scroll_by(top: board.y.floor().clamp(needed.ceil(), needed.ceil() + button_margin))
+  }
 }
 
 // Both gauges have the same scale, which shows how short of ink the player is.
