@@ -69,3 +69,14 @@ test "with no room to save, a drag still draws its whole line, and the page says
   expect tab.is_visible("Lift the slabs")
   expect tab.screen().split_text("couldn't be saved").list().size == 2
 }
+
+test "a stroke that there was no room for is still there after a look at another screen" {
+  set_time_limit(2m)
+  tab = open_tab("/?quarry=gentle-1")
+  tab.set_storage_full(true)
+  press_all(tab, "space right right")
+  tab.click("Quarry")
+  expect tab.texts(css(".tile:has(small)")) == ["1 Begun"]
+  if each(true, false) { tab.back() } else { tab.click(css(".tile:has(small)")) }
+  expect stroke_path(tab) == "M0 0L40 0L80 0"
+}
