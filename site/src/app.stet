@@ -60,7 +60,7 @@ view Page() {
 
 view Screen() {
   if router.query("plate") is some(id) {
-    <NumberedPlate key={id} id={id}/>
+    <NumberedPlate id={id}/>
   } else if router.query("initials") is some(name) {
     if initials_of(name) is some(letters) {
       <OwnPlate key={spell(letters)} letters={letters}/>
@@ -68,7 +68,7 @@ view Screen() {
       <OrderForm/>
     }
   } else if router.query("quarry") is some(id) {
-    <QuarryPuzzle key={id} id={id}/>
+    <QuarryPuzzle id={id}/>
   } else {
     match router.query("show") else "" {
       "cabinet" => <Cabinet/>
@@ -93,6 +93,7 @@ view FirstUnsolved() {
 view NumberedPlate(id: Str) {
   if plates.all.find_where(plate => plate.id == id) is some(i) {
     <Desk
+      key={id}
       plate={plates.all[i]}
       caption="Plate {i + 1} of {plates.all.size}"
       on.solve={answers.save(plates.all[i], value)}

@@ -1,9 +1,8 @@
 // One plate being played: its page, and the notes and buttons beside it.
 import browser
 import icons { Icon }
-import json { Json }
 import page
-import storage
+import router
 import widgets/toasts
 import ./board { Board }
 import ./chimes { Chimes }
@@ -13,26 +12,32 @@ import ./pictures/crystal { MarkIcon, ShiftArrow }
 import ./rules/answer { Answer }
 import ./rules/plates { Plate }
 import ./rules/slab { Slab }
+import ./strokes { kept_stroke }
 import ./words
 
 // The pixels that are left below a button that's scrolled to, if the board can spare them.
 const button_margin = 16.0
 
-pub data SavedStroke { dots: List<(Int, Int)> = [] }
-SavedStroke is Json
-
-pub fn stroke_key(plate: Plate) -> Text { "stroke/{plate.id}" }
-
-// `onward` is shown once the slabs have been lifted. A desk reads its plate's saved stroke only
-// once, so each plate needs a `key` of its own.
+// `onward` is shown once the slabs have been lifted. A desk keeps to the plate that it began with,
+// so each plate needs a `key` of its own.
 pub view Desk(plate: Plate, caption: Str, onward: view(), children: view(), on.solve: Answer) {
-  live saved = storage.slot(stroke_key(plate), SavedStroke {})
-  live game = play(
-    plate.puzzle(),
-    @saved.value.dots,
-    on.draw: @saved.set(SavedStroke { dots: value.pairs() }),
-    on.solve: on.solve(value),
-  )
+  live kept = kept_stroke(plate)
+  live game =
+    play(plate.puzzle(), @kept.dots, on.draw: @kept.save(value), on.solve: on.solve(value))
+
+  // Back and Forward can lead to a desk that's still set up, in this page or in one that the
+  // browser has put by. Another page may have drawn since.
+  task catch_up_on_return {
+    restart on router.url
+
+    catch_up()
+    window.on_pageshow(_ => catch_up())
+  }
+
+  fn catch_up() {
+    @kept.read_again()
+    @game.take_up(@kept.dots)
+  }
 
   <main class="desk">
     <hgroup>

@@ -15,9 +15,13 @@ data Grip { pointer: Int, point: Point, dot: Dot, before: List<Dot>, is_tap: Boo
 const steps_per_hint = 3
 const first_aim = Dot(0, 0)  // This is the first letter's top left corner.
 
-// It starts from `saved`, unless that has been edited into something that can't be drawn.
+// The page is blank if what was saved has been edited into something that can't be drawn.
+fn attempt_from(puzzle: Puzzle, saved: [(Int, Int)]) -> Attempt {
+  Attempt(Stroke.from_pairs(puzzle, saved) else Stroke(puzzle))
+}
+
 pub helper play(puzzle: Puzzle, saved: [(Int, Int)], on.draw: Stroke, on.solve: Answer) {
-  var attempt = Attempt(Stroke.from_pairs(puzzle, saved) else Stroke(puzzle))
+  var attempt = attempt_from(puzzle, saved)
   pub var has_drawn = false         // Whether the stroke has changed since the puzzle was opened.
   pub var refusal: Refusal? = none  // Why the latest move wasn't made.
   pub var aim: Dot? = none          // The dot that's being pointed at, while the pen isn't held.
@@ -36,9 +40,23 @@ pub helper play(puzzle: Puzzle, saved: [(Int, Int)], on.draw: Stroke, on.solve: 
   pub live pencil: List<Dot> = @answer[..@hinted_dots]
   pub live has_more_hints = @hinted_dots < @answer.size
 
+  task open { report_answer() }
+
   // There may have been room to save the stroke, but not the cabinet's copy.
-  task report_saved_answer {
+  fn report_answer() {
     if Answer.of(@stroke) is some(found) { on.solve(found) }
+  }
+
+  // Opens the puzzle again at a stroke that was drawn elsewhere, which isn't a move.
+  pub fn take_up(latest: [(Int, Int)]) {
+    if latest == @stroke.pairs() { return }
+    @attempt = attempt_from(puzzle, latest)
+    @has_drawn = false
+    @refusal = none
+    @aim = none
+    @grip = none
+    @history.clear()
+    report_answer()
   }
 
   pub fn press(pointer: Int, point: Point) {

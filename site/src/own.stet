@@ -79,7 +79,7 @@ pub view OwnPlate(letters: List<Letter>) {
         "The slabs couldn't be cut. Check your connection, and reload."
       </p>
     </main>
-    :ready(plate) => <Desk plate={plate} caption="Cut to order">
+    :ready(plate) => <Desk key={plate.id} plate={plate} caption="Cut to order">
       view onward() {
         <a class="button primary" href="?show=initials">"Cut another"</a>
       }

@@ -2,7 +2,7 @@
 import icons { Icon }
 import storage
 import ./answers
-import ./desk { CopyLink, Desk, SavedStroke, stroke_key }
+import ./desk { CopyLink, Desk }
 import ./pictures/lettering { Lettering }
 import ./pictures/scrawl { Scrawl }
 import ./pictures/shapes { Frame }
@@ -11,6 +11,7 @@ import ./rules/plates { Plate }
 import ./rules/puzzle { sheet_for }
 import ./rules/quarry { Grade, locate, next_unsolved }
 import ./rules/stroke { Stroke }
+import ./strokes { SavedStroke, latest_dots, stroke_key }
 
 pub view Quarry() {
   <main>
@@ -45,8 +46,8 @@ view GradeTiles(grade: Grade) {
 
 view Tile(plate: Plate, number: Int, answer: Answer?) {
   live kept = storage.slot(stroke_key(plate), SavedStroke {})
-  live is_begun =
-    @kept.value.dots.size > 1 and Stroke.from_pairs(plate.puzzle(), @kept.value.dots) is not none
+  live dots = latest_dots(plate, @kept.value)
+  live is_begun = @dots.size > 1 and Stroke.from_pairs(plate.puzzle(), @dots) is not none
   live frame = Frame.around(sheet_for(plate.monogram.figure(), []))
 
   <a class="tile" class.solved={answer is not none} href="?quarry={plate.id}">
@@ -70,6 +71,7 @@ pub view QuarryPuzzle(id: Str) {
   if locate(id) is some((grade, i)) {
     plate = grade.plates()[i]
     <Desk
+      key={id}
       plate={plate}
       caption="{grade.title} {i + 1} of {grade.plates().size}"
       on.solve={answers.save_quarried(plate, value)}
