@@ -1,5 +1,5 @@
-import test_tabs { BrowserTab, css }
-import ./hands { gauges, open_phone, touch, wait_for_slabs }
+import test_tabs { BrowserTab, css, open_tab, wait }
+import ./hands { draw, gauges, open_phone, touch, wait_for_slabs }
 
 with test_tabs
 
@@ -38,4 +38,28 @@ test "a puzzle of your own that's solved by tapping is still solved after a relo
   tab.reload()
   wait_for_slabs(tab)
   expect gauges(tab)[1] == "35 of 35 steps"
+}
+
+// Clicks the middle of Gentle 2's tile, and then the same spot again.
+fn click_tile_twice(tab: BrowserTab, pause: Duration) {
+  tab.click("Quarry")
+  tab.click(css(".tile[href$='gentle-2']"))
+  wait(pause)
+  tab.pointer_down()
+  tab.pointer_up()
+}
+
+test "double-clicking a tile leaves its stroke alone, but a click a second later is a press" {
+  set_time_limit(2m)
+  tab = open_tab("/?quarry=gentle-2")
+  draw(tab, [(0, 3), (0, 0), (3, 0), (3, -3), (6, -3), (7, -2), (7, -1), (6, 0), (4, 0), (5, 1)])
+  for pause in [150ms, 400ms] {
+    click_tile_twice(tab, pause)
+    expect gauges(tab) == ["2 of 20 drops", "31 of 33 steps"]
+    tab.reload()
+    expect gauges(tab) == ["2 of 20 drops", "31 of 33 steps"]
+  }
+
+  click_tile_twice(tab, 1s)
+  expect gauges(tab)[1] == "8 of 33 steps"
 }
