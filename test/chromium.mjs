@@ -99,23 +99,27 @@ class Tab {
     await this.waitFor(awaitedSelector)
   }
 
-  // Drags through these points of the window.
-  async slide(points) {
+  // Drags through these points of the window. A press can be given a time, in seconds since 1970.
+  async slide(points, timestamp) {
     const mouse = (type, [x, y]) =>
-      this.send("Input.dispatchMouseEvent", { type, x, y, button: "left", clickCount: 1 })
+      this.send("Input.dispatchMouseEvent", { type, x, y, button: "left", clickCount: 1, timestamp })
     await mouse("mousePressed", points[0])
     for (const point of points.slice(1)) await mouse("mouseMoved", point)
     await mouse("mouseReleased", points.at(-1))
     await this.settle()
   }
 
-  async click(label) {
-    await this.slide([await this.run(label => {
+  // Scrolls a control into view, and gives its middle.
+  reach(label) {
+    return this.run(label => {
       const control = [...document.querySelectorAll("a, button")].find(each => each.textContent.startsWith(label))
+      control.scrollIntoView({ block: "nearest" })
       const box = control.getBoundingClientRect()
-      return [box.x + box.width / 2, box.y + box.height / 2]
-    }, label)])
+      return [Math.round(box.x + box.width / 2), Math.round(box.y + box.height / 2)]
+    }, label)
   }
+
+  async click(label) { await this.slide([await this.reach(label)]) }
 
   // Where these dots of the board are in the window.
   pointsOf(dots) {
@@ -127,10 +131,10 @@ class Tab {
 
   async draw(...corners) { await this.slide(await this.pointsOf(corners)) }
 
-  async tap([x, y]) {
-    await this.send("Input.dispatchTouchEvent", { type: "touchStart", touchPoints: [{ x, y }] })
+  async tap([x, y], timestamp) {
+    await this.send("Input.dispatchTouchEvent", { type: "touchStart", touchPoints: [{ x, y }], timestamp })
     await sleep(80)
-    await this.send("Input.dispatchTouchEvent", { type: "touchEnd", touchPoints: [] })
+    await this.send("Input.dispatchTouchEvent", { type: "touchEnd", touchPoints: [], timestamp })
     await this.settle()
   }
 
