@@ -81,8 +81,9 @@ async function testButtons(tab) {
   await tab.send("Emulation.setTouchEmulationEnabled", { enabled: true })
   const begun = [[0, 0], [4, 0]]
   const solved = [[0, 0], [4, 0], [4, 6], [8, 6]]
+  const presses = [true, false].flatMap(isTouch => [[isTouch, 0, 150], [isTouch, 0, 505], [isTouch, 31, 150]])
   for (const [label, corners] of [["Start over", begun], ["Hint", begun], ["Lift", solved], ["Draw again", solved]]) {
-    for (const [isTouch, pause] of [[true, 150], [true, 505], [false, 150], [false, 505]]) {
+    for (const [isTouch, distance, pause] of presses) {
       await tab.visit("/")
       await tab.run(() => localStorage.clear())
       await tab.visit("/?quarry=gentle-10")
@@ -98,8 +99,9 @@ async function testButtons(tab) {
       const time = Date.now() / 1000
       await press(tab, isTouch, point, time)
       const before = await stateOf(tab)
-      await press(tab, isTouch, point, time + pause / 1000)
-      assert.equal(isDeepStrictEqual(await stateOf(tab), before), pause < 500, JSON.stringify({ label, isTouch, pause }))
+      await press(tab, isTouch, [point[0] + distance, point[1]], time + pause / 1000)
+      const didWork = !isDeepStrictEqual(await stateOf(tab), before)
+      assert.equal(didWork, pause > 500 || distance > 30, JSON.stringify({ label, isTouch, distance, pause }))
     }
   }
 }

@@ -11,6 +11,7 @@ import ./desk { Desk }
 import ./help { Help }
 import ./keys { focus_board }
 import ./own { OrderForm, OwnPlate }
+import ./presses
 import ./quarry { Quarry, QuarryPuzzle }
 import ./rules/monogram { initials_of, spell }
 import ./rules/plates
@@ -31,7 +32,11 @@ view Page() {
     focus_board()
   }
 
-  <div class="room dark">
+  <div
+    class="room dark"
+    on.pointerdown={presses.note_pointer_down(event)}
+    on.click={presses.note_click(event)}
+  >
     <header>
       <p class="wordmark">"Written Under Calcite"</p>
       <nav>

@@ -5,6 +5,7 @@ import ./pictures/ink
 import ./pictures/lettering { Lettering }
 import ./pictures/scrawl { Scrawl }
 import ./pictures/shapes { Frame, Point, spots }
+import ./presses
 import ./rules/plates { Plate }
 
 pub view Board(plate: Plate, game: play) {
@@ -22,7 +23,11 @@ pub view Board(plate: Plate, game: play) {
       role="application"
       tabindex="0"
       aria-label="A dotted page, with the monogram {plate.monogram.spelling()}"
-      on.pointerdown={if event.button == 0 { game.press(event.id, point_of(event)) }}
+      on.pointerdown={
+        if event.button == 0 and not presses.is_repeat(event) {
+          game.press(event.id, point_of(event))
+        }
+      }
       on.pointermove={game.move(event.id, point_of(event))}
       on.pointerup={game.release(event.id)}
       on.pointercancel={game.interrupt(event.id)}

@@ -9,6 +9,7 @@ import ./chimes { Chimes }
 import ./game { play }
 import ./keys
 import ./pictures/crystal { MarkIcon, ShiftArrow }
+import ./presses
 import ./rules/answer { Answer }
 import ./rules/plates { Plate }
 import ./rules/slab { Slab }
@@ -39,7 +40,7 @@ pub view Desk(plate: Plate, caption: Str, onward: view(), children: view(), on.s
     @game.take_up(@kept.dots)
   }
 
-  <main class="desk">
+  <main class="desk" on.mount={presses.shield(element)}>
     <hgroup>
       <p class="caption">{caption}</p>
       <h1 tabindex="-1" autofocus>{plate.title}</h1>

@@ -1,5 +1,5 @@
 import test_tabs { BrowserTab, css, open_tab, wait }
-import ./hands { draw, gauges, open_phone, touch, wait_for_slabs }
+import ./hands { draw, gauges, open_phone, press_all, stroke_path, touch, wait_for_slabs }
 
 with test_tabs
 
@@ -62,4 +62,21 @@ test "double-clicking a tile leaves its stroke alone, but a click a second later
 
   click_tile_twice(tab, 1s)
   expect gauges(tab)[1] == "8 of 33 steps"
+}
+
+test "keys work at once after a tile is clicked, and so does a press after a key opened it" {
+  set_time_limit(2m)
+  tab = open_tab("/?show=quarry")
+  tab.click(css(".tile[href$='gentle-2']"))
+  tab.pointer_down()
+  tab.press_in("Hint", "enter")
+  tab.pointer_up()
+  press_all(tab, "up space down")
+  expect tab.count(css(".pencil")) == 1 and stroke_path(tab) == "M0 0L0 40"
+
+  tab.click("Quarry")
+  tab.hover(css(".tile[href$='gentle-3']"))
+  tab.press_in(css(".tile[href$='gentle-3']"), "enter")
+  tab.pointer_down()
+  expect tab.count(css(".nib")) == 1
 }
