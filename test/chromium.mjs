@@ -145,6 +145,13 @@ class Tab {
 
     await this.settle()
   }
+
+  // Gives the dots of the answer that they show.
+  async takeAllHints() {
+    while (!(await this.texts("button:disabled")).includes("Hint")) await this.press("h")
+    const path = await this.run(() => document.querySelector(".lead").getAttribute("d"))
+    return path.slice(1).split("L").map(place => place.split(" ").map(length => length / 40))
+  }
 }
 
 // Gives a function that draws a whole number below its argument, the same ones on every run.

@@ -1,7 +1,7 @@
 #!/usr/bin/env node
 // Whether each part of a picture can be seen in a contrast theme, going by the pixels.
 import assert from "node:assert/strict"
-import { runTests } from "./chromium.mjs"
+import { runTests, seeded } from "./chromium.mjs"
 
 const leastContrast = 3 // This is what WCAG asks of a graphic.
 
@@ -78,6 +78,37 @@ const tests = {
     await expectStandsOut(tab, ".scrawl")
     await tab.click("Cabinet")
     await expectStandsOut(tab, ".scrawl")
+  },
+
+  async "every part of a drawn puzzle stands out, from blank to lifted, and so does every tile"(tab) {
+    const below = seeded(1)
+    const addresses = ["gentle", "tricky", "fiendish"].map(grade => `/?quarry=${grade}-${1 + below(50)}`)
+    for (const address of [...addresses, "/?plate=bragg", "/?initials=AMK"]) {
+      await tab.visit(address)
+      await expectStandsOut(tab, ".figure")
+      await expectStandsOut(tab, ".dots", { lines: ".dots" })
+
+      for (const key of [" ", "c", "e", "c", "z", "c"]) await tab.press(key)
+      await expectStandsOut(tab, ".stray, .cross", { lines: ".stray", under: ".nib, .ray, .twins, .line" })
+      await tab.press("r")
+
+      const dots = await tab.takeAllHints()
+      await expectStandsOut(tab, ".pencil", { lines: ".pencil > *" })
+      await tab.draw(...dots.slice(0, -1))
+      await expectStandsOut(tab, ".line", { under: ".nib, .ray, .pencil, .twins" })
+      await expectStandsOut(tab, ".twins", { under: ".nib, .ray, .pencil, .line" })
+      await tab.draw(...dots.slice(-2))
+      await tab.click("Lift the slabs")
+      await expectStandsOut(tab, ".scrawl")
+      await expectStandsOut(tab, ".dots", { lines: ".dots", under: ".scrawl" })
+    }
+
+    await tab.resize(1280, 2200)
+    for (const screen of ["Cabinet", "Quarry"]) {
+      await tab.click(screen)
+      await expectStandsOut(tab, ".figure", { lines: ".wash", under: ".scrawl" })
+      await expectStandsOut(tab, ".scrawl")
+    }
   },
 }
 

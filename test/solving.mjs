@@ -4,12 +4,6 @@
 import assert from "node:assert/strict"
 import { runTests, seeded } from "./chromium.mjs"
 
-async function answerFromHints(tab) {
-  while (!(await tab.texts("button:disabled")).includes("Hint")) await tab.press("h")
-  const path = await tab.run(() => document.querySelector(".lead").getAttribute("d"))
-  return path.slice(1).split("L").map(place => place.split(" ").map(length => length / 40))
-}
-
 const boxOf = (tab, selector) =>
   tab.run(selector => document.querySelector(selector).getBoundingClientRect().toJSON(), selector)
 
@@ -29,7 +23,7 @@ await runTests({
       await tab.resize(width, height, true)
       await tab.run(() => localStorage.clear())
       await tab.visit(`/${address}`)
-      const dots = await answerFromHints(tab)
+      const dots = await tab.takeAllHints()
       if (below(2)) dots.reverse()
       await tab.run((key, dots) => localStorage.setItem(key, JSON.stringify({ dots })), key, dots.slice(0, -1))
       await tab.visit(`/${address}`)
