@@ -44,6 +44,12 @@ h1 { font-size: 2.3rem; font-weight: 400; line-height: 1.1; letter-spacing: 0 }
 .tint-5 { --tint: #8fabff; --tint-deep: #2f52c4 }
 .tint-6 { --tint: #cbd667; --tint-deep: #68730f }
 
+/* A contrast theme takes away backgrounds, but leaves an SVG alone. So there each picture has its own
+   white paper, and the darkest ink. */
+@media (forced-colors: active) {
+  :root { --ink: #000; --stray: #c00000; --paper-lit: #fff }
+}
+
 @media (prefers-reduced-motion: reduce) {
   *, ::before, ::after { animation: none !important; transition: none !important }
 }

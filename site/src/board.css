@@ -23,3 +23,8 @@ svg > :global(*) { pointer-events: none }
 .lifted .figure, .lifted .slab-marks, .lifted .twins { opacity: 0; visibility: hidden }
 .lifted .dots { opacity: 0.25 }
 .lifted .line { opacity: 0; transition: opacity 2.2s 1.1s cubic-bezier(0, 0.9, 0.4, 0.85) }
+
+@media (forced-colors: active) {
+  svg { border-radius: inherit; background: var(--paper-lit); box-shadow: 0 0 0 1px CanvasText; outline-color: Highlight }
+  .dots, .lifted .dots { stroke: var(--ink); opacity: 1 }
+}

@@ -37,3 +37,11 @@ small { color: #66583e }
 .figure { transition: opacity 0.3s }
 .solved .figure { opacity: 0.12 }
 .solved:is(:hover, :focus-visible) .figure { opacity: 1 }
+
+@media (forced-colors: active) {
+  svg { margin-bottom: 0.4rem; border-radius: 4px; background: var(--paper-lit); box-shadow: 0 0 0 1px CanvasText }
+  .figure :global(.edge) { stroke: var(--ink); stroke-width: 24 }
+  .solved .figure { opacity: 0.55 }
+  .solved .slab { display: none }
+  .solved :global(.scrawl) { stroke-width: 8 }
+}

@@ -37,3 +37,11 @@ small { inset: auto 0 0; border-radius: 0 0 4px 4px; font-size: 0.8rem; text-ali
   ol { grid-template-columns: repeat(5, 1fr) }
   section > .story { font-size: 1rem; line-height: 1.35 }
 }
+
+@media (forced-colors: active) {
+  .tile { border: 1px dashed }
+  .figure { opacity: 1 }
+  .figure :global(.letter .wash) { stroke: LinkText }
+  .tile.solved { forced-color-adjust: none; border: 3px solid CanvasText; outline-color: Highlight }
+  .solved :global(.scrawl) { stroke-width: 14 }
+}

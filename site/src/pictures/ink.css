@@ -21,3 +21,8 @@
 
 @keyframes home-in { from { opacity: 0; transform: scale(4) } }
 @keyframes soak { from { opacity: 0 } }
+
+@media (forced-colors: active) {
+  .pencil circle { stroke-width: 3.5; stroke-dasharray: 5 6 }
+  .aim { stroke-width: 2.5 }
+}
