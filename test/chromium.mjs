@@ -159,23 +159,29 @@ export function seeded(seed) {
   return limit => (seed = (seed * 48271) % 2147483647) % limit
 }
 
-// Runs each test in a new tab that has nothing saved, and then exits.
-export async function runTests(tests) {
-  for (const [title, test] of Object.entries(tests)) {
-    const { browserContextId } = await send("Target.createBrowserContext")
-    const { targetId } = await send("Target.createTarget", { url: "about:blank", browserContextId })
-    const tab = new Tab((await send("Target.attachToTarget", { targetId, flatten: true })).sessionId)
-    await tab.resize(1280, 800)
-    try {
-      await test(tab)
-      console.log(`ok: ${title}`)
-    } catch (error) {
-      console.log(`FAILED: ${title}\n    ${error.message}`)
-      process.exitCode = 1
-    }
-
-    await send("Target.disposeBrowserContext", { browserContextId })
+// Runs a test in a new window that has nothing saved.
+async function runTest(title, test) {
+  const { browserContextId } = await send("Target.createBrowserContext")
+  const { targetId } = await send("Target.createTarget", { url: "about:blank", browserContextId })
+  const tab = new Tab((await send("Target.attachToTarget", { targetId, flatten: true })).sessionId)
+  await tab.send("Emulation.setFocusEmulationEnabled", { enabled: true })
+  await tab.resize(1280, 800)
+  try {
+    await test(tab)
+    console.log(`ok: ${title}`)
+  } catch (error) {
+    console.log(`FAILED: ${title}\n    ${error.message}`)
+    process.exitCode = 1
   }
+
+  await send("Target.disposeBrowserContext", { browserContextId })
+}
+
+// Runs them three at a time, and then exits.
+export async function runTests(tests) {
+  const waiting = Object.entries(tests)
+  const work = async () => { while (waiting.length > 0) await runTest(...waiting.pop()) }
+  await Promise.all([work(), work(), work()])
 
   send("Browser.close")
   await new Promise(resolve => chromium.on("close", resolve))
