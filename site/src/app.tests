@@ -1,5 +1,5 @@
 import json
-import test_tabs { becomes_true, css, open_blank_tab, open_tab, role }
+import test_tabs { becomes_true, css, open_blank_tab, open_tab, role, wait }
 import ./eyes { ink_on_board, target_in }
 import ./hands { draw, gauges, solve_first_plate, stroke_path }
 import ./rules/plates
@@ -80,6 +80,7 @@ test "the whole game can be played through" {
     expect ink_on_board(tab) == target_in(tab, "#board")
     tab.click("Lift the slabs")
     tab.click(if i < 17 { "Next plate" } else { "See your scrawls" })
+    wait(1s)  // Or the next plate's link, in the same place, would get half of a double click.
   }
 
   expect tab.count(css(".scrawl")) == 18 and tab.texts(css(".tally")) == ["18/18"]
