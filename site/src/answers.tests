@@ -1,5 +1,6 @@
-import test_tabs { BrowserTab, css, open_blank_tab, open_tab }
+import test_tabs { BrowserTab, css, open_blank_tab, open_tab, wait }
 import ./hands { draw, gauges, hold, press_all, tap }
+import ./rules/solver { shortest_answer }
 
 with test_tabs
 
@@ -78,4 +79,76 @@ test "an answer that there was no room for counts only once it has been saved" {
   tab.set_storage_full(false)
   press_all(tab, "r ctrl+z")
   expect tab.texts(css(".tally")) == ["1/18"] and stored(tab) == saved_text
+}
+
+const notice = "Your changes couldn't be saved on this device."
+
+fn solve(tab: BrowserTab, puzzle: Plate) {
+  dots = shortest_answer(puzzle.puzzle()) else panic("there's no answer")
+  draw(tab, dots.map(dot => (dot.x, dot.y)))
+  expect tab.is_visible("Lift the slabs")
+}
+
+table Shelf | field: Str | screen: Str | onward: Str {
+  cabinet   | "plate"    | "cabinet"   | "Next plate"
+  quarry    | "quarry"   | "quarry"    | "Next puzzle"
+}
+
+// Four in a row, and one from further on.
+fn Shelf.puzzles(self) -> List<Plate> {
+  match self {
+    :cabinet => plates.all[..4] + [plates.all[17]]
+    :quarry => Grade.gentle.plates()[..4] + [Grade.tricky.plates()[0]]
+  }
+}
+
+fn Shelf.shows_solved(self, tab: BrowserTab, puzzle: Plate) -> Bool {
+  tab.count(css("a.solved[href$='{@field}={puzzle.id}'] .scrawl")) == 1
+}
+
+fn Shelf.go_on(self, tab: BrowserTab) {
+  tab.click("Lift the slabs")
+  tab.click(@onward)
+  wait(1s)
+}
+
+// The first puzzle's save fails, and then another tab saves the last's, and this one the second's.
+fn fail_once(shelf: Shelf) -> BrowserTab {
+  puzzles = shelf.puzzles()
+  tab = open_tab("/?{shelf.field}={puzzles[0].id}")
+  tab.set_storage_full(true)
+  solve(tab, puzzles[0])
+  tab.click("Dismiss")
+  tab.set_storage_full(false)
+  solve(open_tab("/?{shelf.field}={puzzles[4].id}"), puzzles[4])
+  shelf.go_on(tab)
+  solve(tab, puzzles[1])
+  shelf.go_on(tab)
+  tab
+}
+
+test "after a failed save and another tab's answer, later answers are still saved" {
+  set_time_limit(3m)
+  shelf = each(Shelf.cabinet, :quarry)
+  puzzles = shelf.puzzles()
+  tab = fail_once(shelf)
+  solve(tab, puzzles[2])
+  shelf.go_on(tab)
+  solve(tab, puzzles[3])
+  tab.click("Draw again")
+  expect not tab.is_visible(notice)
+  tab.visit("/?show={shelf.screen}")
+  expect puzzles[1..].all(puzzle => shelf.shows_solved(tab, puzzle))
+}
+
+test "if the room runs out again, the page says so again, and the earlier answers stay" {
+  set_time_limit(3m)
+  shelf = each(Shelf.cabinet, :quarry)
+  puzzles = shelf.puzzles()
+  tab = fail_once(shelf)
+  tab.set_storage_full(true)
+  solve(tab, puzzles[2])
+  expect tab.is_visible(notice)
+  tab.click(css("nav a[href$='{shelf.screen}']"))
+  expect puzzles[1..].map(puzzle => shelf.shows_solved(tab, puzzle)) == [true, false, false, true]
 }
