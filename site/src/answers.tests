@@ -1,5 +1,6 @@
+import random
 import test_tabs { BrowserTab, css, open_blank_tab, open_tab, wait }
-import ./hands { draw, gauges, hold, press_all, tap }
+import ./hands { draw, gauges, hold, press_all, tap, wait_for_slabs }
 import ./rules/solver { shortest_answer }
 
 with test_tabs
@@ -59,6 +60,7 @@ test "saved text that can't be read doesn't stop the next answer from being save
   tab.visit(plate)
   press_all(tab, "{all_but_one_key} down")
   expect stored(tab) == saved_text
+  expect tab.stored(:local, "answers.unread") == `{"by_plate":{"strays":[[0,`
 }
 
 test "if there's no room to save an answer, the page says so, and the slabs can still be lifted" {
@@ -83,15 +85,19 @@ test "an answer that there was no room for counts only once it has been saved" {
 
 const notice = "Your changes couldn't be saved on this device."
 
-fn solve(tab: BrowserTab, puzzle: Plate) {
+fn answer_to(puzzle: Plate) -> List<(Int, Int)> {
   dots = shortest_answer(puzzle.puzzle()) else panic("there's no answer")
-  draw(tab, dots.map(dot => (dot.x, dot.y)))
+  dots.map(dot => (dot.x, dot.y))
+}
+
+fn solve(tab: BrowserTab, puzzle: Plate) {
+  draw(tab, answer_to(puzzle))
   expect tab.is_visible("Lift the slabs")
 }
 
-table Shelf | field: Str | screen: Str | onward: Str {
-  cabinet   | "plate"    | "cabinet"   | "Next plate"
-  quarry    | "quarry"   | "quarry"    | "Next puzzle"
+table Shelf | field: Str | screen: Str | onward: Str   | stored_as: Str {
+  cabinet   | "plate"    | "cabinet"   | "Next plate"  | "answers"
+  quarry    | "quarry"   | "quarry"    | "Next puzzle" | "quarry"
 }
 
 // Four in a row, and one from further on.
@@ -151,4 +157,70 @@ test "if the room runs out again, the page says so again, and the earlier answer
   expect tab.is_visible(notice)
   tab.click(css("nav a[href$='{shelf.screen}']"))
   expect puzzles[1..].map(puzzle => shelf.shows_solved(tab, puzzle)) == [true, false, false, true]
+}
+
+fn dismiss_notice(tab: BrowserTab) {
+  if tab.is_visible(notice) { tab.click("Dismiss") }
+}
+
+test "whatever came before, an answer is saved or the page says that it wasn't, and none is lost" {
+  set_time_limit(5m)
+  shelf = each(Shelf.cabinet, :quarry)
+  puzzles = shelf.puzzles()
+  var rng = random.new(Int(shelf))
+  tabs = [open_tab("/?show={shelf.screen}"), open_tab("/?show={shelf.screen}")]
+  var counted = List.filled(puzzles.size, false)
+  for _ in 0..14 {
+    (tab, i, is_full) = (tabs[rng.below(2)], rng.below(puzzles.size), rng.below(2) == 0)
+    tab.set_storage_full(is_full)
+    tab.click(css("li a[href$='={puzzles[i].id}']"))
+    wait(1s)
+    tab.press("r")
+
+    // From either end, so that a new answer may differ from the saved one.
+    var dots = answer_to(puzzles[i])
+    if rng.below(2) == 0 { dots.reverse() }
+    draw(tab, dots[..dots.size - 1])
+    dismiss_notice(tab)
+    draw(tab, dots[dots.size - 2..])
+    is_stored = (tab.stored(:local, shelf.stored_as) else "").contains(
+      "\"{puzzles[i].id}\":{json.encode(dots)}"
+    )
+    expect if is_full {
+      is_stored or tab.is_visible(notice)
+    } else {
+      is_stored and not tab.is_visible(notice)
+    }
+
+    tab.click(css("nav a[href$='{shelf.screen}']"))
+    shown = puzzles.map(puzzle => shelf.shows_solved(tab, puzzle))
+    expect if is_full { shown == counted } else { shown[i] }
+    expect every other in 0..puzzles.size { shown[other] or not counted[other] }
+    counted = shown
+    tab.set_storage_full(false)
+  }
+}
+
+test "an answer that there was no room for is saved along with the next one" {
+  set_time_limit(2m)
+  tab = open_tab("/")
+  tab.set_storage_full(true)
+  solve(tab, plates.all[0])
+  tab.set_storage_full(false)
+  Shelf.cabinet.go_on(tab)
+  solve(tab, plates.all[1])
+  expect tab.texts(css(".tally")) == ["2/18"]
+}
+
+test "a puzzle of your own says again that there's no room when it's solved, but not at each step" {
+  set_time_limit(2m)
+  tab = open_tab("/?initials=AL")
+  wait_for_slabs(tab)
+  tab.set_storage_full(true)
+  draw(tab, [(1, 1), (2, 0)])
+  tab.click("Dismiss")
+  draw(tab, [(2, 0), (4, 2), (4, 8)])
+  expect not tab.is_visible(notice)
+  draw(tab, [(4, 8), (8, 8)])
+  expect tab.is_visible("Lift the slabs") and tab.is_visible(notice)
 }
