@@ -35,6 +35,9 @@ h1 { font-size: 2.3rem; font-weight: 400; line-height: 1.1; letter-spacing: 0 }
   color: var(--soft);
 }
 
+/* The notice of a failed save has a Dismiss button of its own, in place of the ×. */
+.toast[data-kind=error] [aria-label=Dismiss] { display: none }
+
 /* A slab and its twins share a tint. None is red, which is kept for strays. */
 .tint-0 { --tint: #6cc8e0; --tint-deep: #14708c }
 .tint-1 { --tint: #f2b94b; --tint-deep: #9c6506 }

@@ -83,7 +83,7 @@ test "an answer that there was no room for counts only once it has been saved" {
   expect tab.texts(css(".tally")) == ["1/18"] and stored(tab) == saved_text
 }
 
-const notice = "Your changes couldn't be saved on this device."
+const warning = "Your changes couldn't be saved on this device."
 
 fn answer_to(puzzle: Plate) -> List<(Int, Int)> {
   dots = shortest_answer(puzzle.puzzle()) else panic("there's no answer")
@@ -142,7 +142,7 @@ test "after a failed save and another tab's answer, later answers are still save
   shelf.go_on(tab)
   solve(tab, puzzles[3])
   tab.click("Draw again")
-  expect not tab.is_visible(notice)
+  expect not tab.is_visible(warning)
   tab.visit("/?show={shelf.screen}")
   expect puzzles[1..].all(puzzle => shelf.shows_solved(tab, puzzle))
 }
@@ -154,13 +154,13 @@ test "if the room runs out again, the page says so again, and the earlier answer
   tab = fail_once(shelf)
   tab.set_storage_full(true)
   solve(tab, puzzles[2])
-  expect tab.is_visible(notice)
+  expect tab.is_visible(warning)
   tab.click(css("nav a[href$='{shelf.screen}']"))
   expect puzzles[1..].map(puzzle => shelf.shows_solved(tab, puzzle)) == [true, false, false, true]
 }
 
 fn dismiss_notice(tab: BrowserTab) {
-  if tab.is_visible(notice) { tab.click("Dismiss") }
+  if tab.is_visible(warning) { tab.click("Dismiss") }
 }
 
 test "whatever came before, an answer is saved or the page says that it wasn't, and none is lost" {
@@ -187,9 +187,9 @@ test "whatever came before, an answer is saved or the page says that it wasn't, 
       "\"{puzzles[i].id}\":{json.encode(dots)}"
     )
     expect if is_full {
-      is_stored or tab.is_visible(notice)
+      is_stored or tab.is_visible(warning)
     } else {
-      is_stored and not tab.is_visible(notice)
+      is_stored and not tab.is_visible(warning)
     }
 
     tab.click(css("nav a[href$='{shelf.screen}']"))
@@ -220,7 +220,30 @@ test "a puzzle of your own says again that there's no room when it's solved, but
   draw(tab, [(1, 1), (2, 0)])
   tab.click("Dismiss")
   draw(tab, [(2, 0), (4, 2), (4, 8)])
-  expect not tab.is_visible(notice)
+  expect not tab.is_visible(warning)
   draw(tab, [(4, 8), (8, 8)])
-  expect tab.is_visible("Lift the slabs") and tab.is_visible(notice)
+  expect tab.is_visible("Lift the slabs") and tab.is_visible(warning)
+}
+
+test "there's one notice, whatever couldn't be saved, and it stays until it's dismissed" {
+  set_time_limit(2m)
+  tab = open_tab(plate)
+  tab.set_storage_full(true)
+  tab.click("Turn the sound off")
+  wait(1m)
+  expect tab.is_visible(warning)
+  press_all(tab, "{all_but_one_key} down")
+  expect tab.screen().split_text(warning).list().size == 2
+  tab.click("Dismiss")
+  expect not tab.is_visible(warning)
+}
+
+test "an answer that there was no room for never replaces a later one" {
+  set_time_limit(2m)
+  tab = open_tab(plate)
+  tab.set_storage_full(true)
+  draw(tab, [(4, 6), (4, 2), (0, 2), (0, 0)])
+  tab.set_storage_full(false)
+  press_all(tab, "r {all_but_one_key} down")
+  expect stored(tab) == saved_text
 }

@@ -3,6 +3,7 @@ import icons { Icon }
 import storage
 import ./game { play }
 import ./keys { focus_board }
+import ./notice
 import ./rules/grid { Dot }
 import ./rules/slab { twin_of }
 import ./rules/stroke { Stroke }
@@ -11,7 +12,7 @@ import ./speaker { Speaker }
 // The semitones of a pentatonic scale, in which any two notes go together.
 const scale = [0, 2, 4, 7, 9]
 
-live is_muted = storage.slot("muted", false)
+live is_muted = storage.slot("muted", false, shows_notice: false)
 
 pub view SoundButton() {
   <button
@@ -19,6 +20,7 @@ pub view SoundButton() {
     aria-label={if @is_muted.value { "Turn the sound on" } else { "Turn the sound off" }}
     on.click={
       @is_muted.set(not @is_muted.value)
+      if @is_muted.has_failed { notice.say_unsaved() }
       focus_board()
     }
   >
