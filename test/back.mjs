@@ -57,6 +57,18 @@ await runTests({
     assert.equal(await canUndo(tab), false)
   },
 
+  async "a hint stays when Back brings a later stroke"(tab) {
+    await tab.visit("/?plate=seeing-double")
+    await mark(tab)
+    await tab.click("Hint")
+    await tab.visit("/")
+    await tab.draw([0, 6], [0, 3])
+    await tab.go(-1)
+    await expectKept(tab)
+    await reads(tab, "9 of 12 drops", "3 of 21 steps")
+    assert.deepEqual(await tab.texts(".hint"), ["An answer starts at the ringed dot."])
+  },
+
   async "however a player wanders, each puzzle shows its latest stroke, and arriving saves nothing"(tab) {
     const below = seeded(1)
     const addresses = ["/?plate=seeing-double", "/?quarry=gentle-2", "/?initials=AL"]

@@ -1,6 +1,6 @@
 import random
 import test_tabs { BrowserTab, css, open_blank_tab, open_tab, wait }
-import ./hands { draw, gauges, hold, press_all, tap, wait_for_slabs }
+import ./hands { draw, gauges, hold, press_all, solve_first_plate, tap, wait_for_slabs }
 import ./rules/solver { shortest_answer }
 
 with test_tabs
@@ -246,4 +246,37 @@ test "an answer that there was no room for never replaces a later one" {
   tab.set_storage_full(false)
   press_all(tab, "r {all_but_one_key} down")
   expect stored(tab) == saved_text
+}
+
+const gentle_10 = [(0, 0), (4, 0), (4, 6), (8, 6)]
+
+test "a plate's unsaved answer is tried again with the next plate's, and not with the quarry's" {
+  set_time_limit(2m)
+  tab = open_tab(plate)
+  tab.set_storage_full(true)
+  draw(tab, [(0, 0), (0, 2), (4, 2), (4, 6)])
+  tab.click("Dismiss")
+  tab.set_storage_full(false)
+  tab.click("Quarry")
+  tab.click(css(".tile[href$='gentle-10']"))
+  wait(1s)
+  draw(tab, gentle_10)
+  tab.click("Quarry")
+  expect tab.texts(css(".count"))[0] == "1 of 50" and tab.texts(css(".tally")) == ["0/18"]
+  expect not (tab.stored(:local, "quarry") else panic("nothing was saved")).contains("two-crystals")
+
+  tab.click(css(".tally"))
+  tab.click(css("b", text: "1. Seeing double"))
+  wait(1s)
+  solve_first_plate(tab)
+  expect tab.texts(css(".tally")) == ["2/18"]
+}
+
+test "damage to the cabinet's answers leaves the quarry's alone" {
+  set_time_limit(2m)
+  tab = open_tab("/?quarry=gentle-10")
+  draw(tab, gentle_10)
+  tab.store(:local, "answers", `{"by_plate":{"strays":[[0,`)
+  tab.visit("/?show=quarry")
+  expect tab.texts(css(".count"))[0] == "1 of 50" and tab.texts(css(".tally")) == ["0/18"]
 }

@@ -39,3 +39,21 @@ test "a stroke that comes back after a reload rings nothing"
   tab.reload()
   expect Speaker.play.calls.size == 2
 }
+
+// The notes that have been played, to the nearest hertz.
+fn notes() -> List<F64> uses Speaker { Speaker.play.calls.map(call => call.args.frequency.round()) }
+
+test "a step, solving and lifting each ring their own notes, and lowering rings none"
+    with test_tabs, Speaker = FakeSpeaker { allows_sound: true } {
+  tab = open_tab("/?plate=two-crystals")
+  press_all(tab, "space down")
+  expect notes() == [740.0, 1318.0]
+  press_all(tab, "down right right right right down down down")
+  before = notes().size
+  tab.press("down")
+  expect notes()[before..] == [330.0, 415.0, 494.0, 659.0, 831.0, 988.0, 1318.0]
+  tab.click("Lift the slabs")
+  expect notes()[before + 7..] == [1661.0, 1318.0, 988.0, 831.0, 659.0]
+  tab.click("Lower the slabs")
+  expect notes().size == before + 12
+}

@@ -153,6 +153,20 @@ test "hints pencil in an answer bit by bit, and use no ink" {
   expect tab.count(css(".pencil")) == 0 and tab.is_enabled("Hint")
 }
 
+test "hints stay through Start over and Undo, but not through a reload" {
+  hint = "The dashes show 3 steps of an answer, from the ringed dot."
+  tab = open_tab("/?plate=bare-paper")
+  for _ in 0..2 { tab.click("Hint") }
+  draw(tab, [(0, 0), (0, 2)])
+  expect gauges(tab)[0] == "7 of 9 drops" and tab.is_visible(hint)
+  tab.click("Start over")
+  expect gauges(tab)[0] == "9 of 9 drops" and tab.is_visible(hint)
+  tab.click("Undo")
+  expect gauges(tab)[0] == "7 of 9 drops" and tab.is_visible(hint)
+  tab.reload()
+  expect gauges(tab)[0] == "7 of 9 drops" and tab.count(css(".hint, .pencil")) == 0
+}
+
 test "a hand that slides back after the last step doesn't undo it" {
   tab = open_tab("/?plate=two-crystals")
   draw(tab, [(0, 0), (0, 2), (4, 2), (4, 6), (4, 5)])

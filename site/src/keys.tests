@@ -19,6 +19,20 @@ test "Space picks up a pen that hasn't drawn, and otherwise switches ends" {
   expect stroke_path(tab) == "M40 0L0 40L-40 0"
 }
 
+test "Space switches ends just once while it's held, and that's one move to undo" {
+  tab = open_tab("/")
+  press_all(tab, "space right right")
+  tab.key_down("space")
+  for _ in 0..3 { tab.key_repeat("space") }
+  tab.key_up("space")
+  tab.press("down")
+  expect stroke_path(tab) == "M80 0L40 0L0 0L0 40"
+  expect gauges(tab) == ["9 of 12 drops", "6 of 21 steps"]
+  press_all(tab, "ctrl+z ctrl+z")
+  expect stroke_path(tab) == "M0 0L40 0L80 0"
+  expect tab.attribute(css(".nib"), "style") == "translate: 80px;"
+}
+
 test "neither the aim nor the pen can leave the page" {
   tab = open_tab("/")
   press_all(tab, "up up up up space up right")
