@@ -4,7 +4,7 @@ import storage
 import ./notice
 import ./rules/answer { Answer }
 import ./rules/plates { Plate }
-import ./rules/quarry { Grade }
+import ./saving { writer_for }
 
 data Answers { by_plate: Map<Text, List<(Int, Int)>> = Map() }
 Answers is Json
@@ -24,66 +24,52 @@ fn Answers.find(self, plate: Plate) -> Answer? {
   Answer.from_pairs(plate.puzzle(), pairs)
 }
 
-// The quarry's are kept apart, so that damage to them can't empty the cabinet. These slots are
-// never changed, so they hold only what has really been saved.
-live saved = storage.slot("answers", Answers {})
-live quarried = storage.slot("quarry", Answers {})
+// The two are stored apart, so that damage to one's answers can't empty the other.
+const cabinet_key = "answers"
+const quarry_key = "quarry"
 
-live saved_writer = storage.slot("answers", Answers {}, shows_notice: false)
-live quarried_writer = storage.slot("quarry", Answers {}, shows_notice: false)
+// These aren't opened by `shelf`, since Stet guards a key against renaming only if it's a constant.
+live cabinet_slot = storage.slot(cabinet_key, Answers {})
+live quarry_slot = storage.slot(quarry_key, Answers {})
 
-live cabinet_keeper = keeper(@saved, @saved_writer)
-live quarry_keeper = keeper(@quarried, @quarried_writer)
+pub live cabinet = shelf(@cabinet_slot, cabinet_key)
+pub live quarry = shelf(@quarry_slot, quarry_key)
 
-helper keeper(reader: storage.slot<Answers>, writer: storage.slot<Answers>) {
+pub live unsolved_plates = plates.all.filter(plate => @cabinet.find(plate) is none)
+pub live solved_plate_count = plates.all.size - @unsolved_plates.size
+
+// Finds and saves the answers that are stored under one key.
+helper shelf(slot: storage.slot<Answers>, key: Str) {
+  live writer = writer_for(slot, key, Answers {})
+
   // The answers that there was no room for.
   var waiting = Map<Text, List<(Int, Int)>>()
 
-  pub fn keep(id: Str, pairs: List<(Int, Int)>) {
-    if not write(id, pairs) {
-      @waiting[id] = pairs
+  pub fn find(plate: Plate) -> Answer? { slot.value.find(plate) }
+
+  pub fn save(plate: Plate, answer: Answer) {
+    require answer.stroke.puzzle == plate.puzzle()
+
+    if not add(plate.id, answer.pairs()) {
+      @waiting[plate.id] = answer.pairs()
       notice.say_unsaved()
       return
     }
 
     // These come afterward, one by one, so that they can't crowd out the new one.
-    for earlier_id, earlier in copy @waiting {
-      if reader.value.by_plate.has(earlier_id) or write(earlier_id, earlier) {
-        _ = @waiting.swap_remove(earlier_id)
-      }
+    for id, pairs in copy @waiting {
+      if slot.value.by_plate.has(id) or add(id, pairs) { _ = @waiting.swap_remove(id) }
     }
   }
 
-  // It doesn't use `change`, which goes on failing if another tab saves after it has failed once.
-  fn write(id: Str, pairs: List<(Int, Int)>) -> Bool {
-    reader.read_again()
-    if reader.value.by_plate.get(id) == pairs { return true }
-    var answers = copy reader.value
+  // Adds to what's in storage now, which another tab may have changed.
+  // Returns false if there's no room.
+  fn add(id: Str, pairs: List<(Int, Int)>) -> Bool {
+    slot.read_again()
+    if slot.value.by_plate.get(id) == pairs { return true }
+    var answers = copy slot.value
     answers.by_plate[id] = pairs
-    writer.set(answers)
-    reader.read_again()
-    not writer.has_failed
+    @writer.write(answers)
+    not @writer.has_failed
   }
 }
-
-pub fn save(plate: Plate, answer: Answer) {
-  require answer.stroke.puzzle == plate.puzzle()
-
-  @cabinet_keeper.keep(plate.id, answer.pairs())
-}
-
-pub fn save_quarried(plate: Plate, answer: Answer) {
-  require answer.stroke.puzzle == plate.puzzle()
-
-  @quarry_keeper.keep(plate.id, answer.pairs())
-}
-
-pub fn find(plate: Plate) -> Answer? { @saved.value.find(plate) }
-
-// One for each of the grade's puzzles, in order.
-pub fn find_quarried(grade: Grade) -> List<Answer?> {
-  grade.plates().map(plate => @quarried.value.find(plate))
-}
-
-pub live unsolved = plates.all.filter(plate => find(plate) is none)
-pub live solved_count = plates.all.size - @unsolved.size

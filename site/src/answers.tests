@@ -1,6 +1,7 @@
 import random
 import test_tabs { BrowserTab, css, open_blank_tab, open_tab, wait }
 import ./hands { draw, gauges, hold, press_all, solve_first_plate, tap, wait_for_slabs }
+import ./rules/quarry { Grade }
 import ./rules/solver { shortest_answer }
 
 with test_tabs

@@ -43,7 +43,7 @@ view Page() {
         <a class="button ghost" href="?show=cabinet">
           <Icon name={icons.layout_grid}/>
           <span>"Cabinet"</span>
-          <span class="tally">"{answers.solved_count}/{plates.all.size}"</span>
+          <span class="tally">"{answers.solved_plate_count}/{plates.all.size}"</span>
         </a>
         <a class="button ghost" href="?show=quarry">
           <Icon name={icons.pickaxe}/><span>"Quarry"</span>
@@ -87,7 +87,7 @@ view Screen() {
 // It goes on to the plate's own address, so that Back and a reload find it once it's solved.
 view FirstUnsolved() {
   task go_there {
-    if answers.unsolved.first() is some(plate) {
+    if answers.unsolved_plates.first() is some(plate) {
       router.replace("?plate={plate.id}")
     } else {
       router.replace("?show=quarry")
@@ -101,7 +101,7 @@ view NumberedPlate(id: Str) {
       key={id}
       plate={plates.all[i]}
       caption="Plate {i + 1} of {plates.all.size}"
-      on.solve={answers.save(plates.all[i], value)}
+      on.solve={answers.cabinet.save(plates.all[i], value)}
     >
       view onward() { <LinkOnward after={i}/> }
     </Desk>

@@ -10,7 +10,7 @@ pub view Cabinet() {
     <hgroup>
       <h1>"The cabinet"</h1>
       <p class="story">
-        if answers.unsolved.is_empty() {
+        if answers.unsolved_plates.is_empty() {
           "Every plate is solved, and not one of them says what it seems to."
         } else {
           "Solve a plate, and your scrawl is kept here in its place."
@@ -24,7 +24,7 @@ pub view Cabinet() {
 }
 
 view Specimen(plate: Plate, number: Int) {
-  live answer = answers.find(plate)
+  live answer = answers.cabinet.find(plate)
 
   <a href="?plate={plate.id}" class.solved={@answer is not none}>
     <svg viewBox={Frame.around(plate.puzzle().sheet).view_box()} aria-hidden="true">

@@ -1,6 +1,5 @@
 // The quarry's screens.
 import icons { Icon }
-import storage
 import ./answers
 import ./desk { CopyLink, Desk }
 import ./pictures/lettering { Lettering }
@@ -11,7 +10,7 @@ import ./rules/plates { Plate }
 import ./rules/puzzle { sheet_for }
 import ./rules/quarry { Grade, locate, next_unsolved }
 import ./rules/stroke { Stroke }
-import ./strokes { SavedStroke, latest_dots, stroke_key }
+import ./strokes { latest_stroke }
 
 pub view Quarry() {
   <main>
@@ -24,7 +23,7 @@ pub view Quarry() {
 }
 
 view GradeTiles(grade: Grade) {
-  live found = answers.find_quarried(grade)
+  live found = grade.plates().map(plate => answers.quarry.find(plate))
 
   <section aria-label={grade.title}>
     <h2>
@@ -45,9 +44,9 @@ view GradeTiles(grade: Grade) {
 }
 
 view Tile(plate: Plate, number: Int, answer: Answer?) {
-  live kept = storage.slot(stroke_key(plate), SavedStroke {})
-  live dots = latest_dots(plate, @kept.value)
-  live is_begun = @dots.size > 1 and Stroke.from_pairs(plate.puzzle(), @dots) is not none
+  live latest = latest_stroke(plate)
+  live is_begun =
+    @latest.dots.size > 1 and Stroke.from_pairs(plate.puzzle(), @latest.dots) is not none
   live frame = Frame.around(sheet_for(plate.monogram.figure(), []))
 
   <a class="tile" class.solved={answer is not none} href="?quarry={plate.id}">
@@ -74,7 +73,7 @@ pub view QuarryPuzzle(id: Str) {
       key={id}
       plate={plate}
       caption="{grade.title} {i + 1} of {grade.plates().size}"
-      on.solve={answers.save_quarried(plate, value)}
+      on.solve={answers.quarry.save(plate, value)}
     >
       view onward() { <LinkOnward grade={grade} after={i}/> }
       <CopyLink/>
@@ -86,7 +85,7 @@ pub view QuarryPuzzle(id: Str) {
 }
 
 view LinkOnward(grade: Grade, after: Int) {
-  live is_solved = answers.find_quarried(grade).map(answer => answer is not none)
+  live is_solved = grade.plates().map(plate => answers.quarry.find(plate) is not none)
 
   if next_unsolved(@is_solved, after) is some(i) {
     <a class="button primary" href="?quarry={grade.plates()[i].id}">

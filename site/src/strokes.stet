@@ -4,41 +4,44 @@ import storage
 import ./notice
 import ./rules/plates { Plate }
 import ./rules/stroke { Stroke }
+import ./saving { writer_for }
 
-pub data SavedStroke { dots: List<(Int, Int)> = [] }
+data SavedStroke { dots: List<(Int, Int)> = [] }
 SavedStroke is Json
 
-pub fn stroke_key(plate: Plate) -> Text { "stroke/{plate.id}" }
+fn stroke_key(plate: Plate) -> Text { "stroke/{plate.id}" }
 
 // A stroke that there was no room for, and the saved one that it should have replaced.
 data Unsaved { dots: List<(Int, Int)>, instead_of: SavedStroke }
 
 var unsaved = Map<Text, Unsaved>()
 
-// An unsaved stroke is the latest only until another page saves one.
-pub fn latest_dots(plate: Plate, saved: SavedStroke) -> List<(Int, Int)> {
-  if @unsaved.get(plate.id) is some(held) and held.instead_of == saved {
+// The stroke that a puzzle opens with.
+pub helper latest_stroke(plate: Plate) {
+  pub live slot = storage.slot(stroke_key(plate), SavedStroke {})  // Only `kept_stroke` needs this.
+
+  // An unsaved stroke is the latest only until another page saves one.
+  pub live dots = if @unsaved.get(plate.id) is some(held) and held.instead_of == @slot.value {
     held.dots
   } else {
-    saved.dots
+    @slot.value.dots
   }
 }
 
+// The same, for a puzzle that's being played, and so has new strokes to save.
 pub helper kept_stroke(plate: Plate) {
-  // A slot that has failed to save no longer follows storage, so another one does the reading.
-  live writer = storage.slot(stroke_key(plate), SavedStroke {}, shows_notice: false)
-  live reader = storage.slot(stroke_key(plate), SavedStroke {})
+  live latest = latest_stroke(plate)
+  live writer = writer_for(@latest.slot, stroke_key(plate), SavedStroke {})
 
-  pub live dots = latest_dots(plate, @reader.value)
+  pub live dots = @latest.dots
 
-  pub fn read_again() { @reader.read_again() }
+  pub fn read_again() { @latest.slot.read_again() }
 
   pub fn save(stroke: Stroke) {
     had_failed = @writer.has_failed
-    @writer.set(SavedStroke { dots: stroke.pairs() })
+    @writer.write(SavedStroke { dots: stroke.pairs() })
     if @writer.has_failed {
-      read_again()
-      @unsaved[plate.id] = Unsaved { dots: stroke.pairs(), instead_of: @reader.value }
+      @unsaved[plate.id] = Unsaved { dots: stroke.pairs(), instead_of: @latest.slot.value }
 
       // A notice at each step could never be dismissed, but this may be the only copy of an answer.
       if not had_failed or stroke.is_solved() { notice.say_unsaved() }
