@@ -77,7 +77,7 @@ view Tools(game: play) {
   <button disabled={not game.can_undo} on.click={game.take_back()}>
     <Icon name={icons.undo_2}/>"Undo"
   </button>
-  <button disabled={not game.has_strays} on.click={game.rub_out_strays()}>
+  <button disabled={not game.has_strays} on.click={_ = game.rub_out_strays()}>
     <Icon name={icons.brush_cleaning}/>"Rub out strays"
   </button>
   <button disabled={game.stroke.dots.is_empty()} on.click={game.start_over()}>
@@ -89,6 +89,12 @@ view Tools(game: play) {
 }
 
 view Ending(game: play) {
+  // Unlike "Start over", this button goes away once it's pressed, so it hands the focus on.
+  fn draw_again() {
+    game.start_over()
+    keys.focus_board()
+  }
+
   <button
     on.mount={if game.has_drawn { offer(element) }}
     class.primary={not game.is_lifted}
@@ -100,7 +106,7 @@ view Ending(game: play) {
       <Icon name={icons.arrow_up_from_line}/>"Lift the slabs"
     }
   </button>
-  <button on.click={keys.run(:start_over, game)}><Icon name={icons.eraser}/>"Draw again"</button>
+  <button on.click={draw_again()}><Icon name={icons.eraser}/>"Draw again"</button>
 }
 
 // The focus alone would scroll the button to the middle of the window, and the board out of it.

@@ -101,21 +101,16 @@ pub helper play(puzzle: Puzzle, saved: [(Int, Int)], on.draw: Stroke, on.solve: 
   // The keys move the aim until the pen is down, and then they move the pen.
   pub fn step(shift: Shift) {
     if @is_solved { return }
-    let_go()
     nib = @stroke.nib() else return move_aim(shift)
-    before = copy @stroke.dots
     @aim = none
-    @refusal = make(:step(nib.moved(shift)))
-    remember(before)
+    make_undoable(:step(nib.moved(shift)))
   }
 
   pub fn toggle_pen() {
     if @is_solved { return }
-    let_go()
-    before = copy @stroke.dots
-    @refusal = make(:toggle_pen(@aim else first_aim))
-    @aim = if @stroke.dots.is_empty() { before.last() } else { none }
-    remember(before)
+    nib = @stroke.nib()
+    make_undoable(:toggle_pen(@aim else first_aim))
+    @aim = if @stroke.dots.is_empty() { nib } else { none }
   }
 
   fn move_aim(shift: Shift) {
@@ -143,6 +138,14 @@ pub helper play(puzzle: Puzzle, saved: [(Int, Int)], on.draw: Stroke, on.solve: 
     }
 
     none
+  }
+
+  // A move by a key or a button ends any drag, and is one step to undo.
+  fn make_undoable(move: Move) {
+    let_go()
+    before = copy @stroke.dots
+    @refusal = make(move)
+    remember(before)
   }
 
   // All that was drawn in one grip is one step to undo.
@@ -174,18 +177,15 @@ pub helper play(puzzle: Puzzle, saved: [(Int, Int)], on.draw: Stroke, on.solve: 
     @refusal = make(:restore(dots))
   }
 
-  pub fn rub_out_strays() {
-    let_go()
-    before = copy @stroke.dots
-    @refusal = make(:rub_out_strays)
-    remember(before)
+  // With no stray it returns false, and doesn't even end a drag.
+  pub fn rub_out_strays() -> Bool {
+    if not @has_strays { return false }
+    make_undoable(:rub_out_strays)
+    true
   }
 
   pub fn start_over() {
     if @is_solved { @hinted_dots = 0 }
-    let_go()
-    before = copy @stroke.dots
-    @refusal = make(:start_over)
-    remember(before)
+    make_undoable(:start_over)
   }
 }

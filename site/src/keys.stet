@@ -4,10 +4,10 @@ import widgets/shortcuts { Command }
 import ./game { play }
 import ./rules/grid { Shift }
 
-pub type Move = step(Shift) | toggle_pen | undo | rub_out_strays | start_over | hint
+type Shortcut = step(Shift) | toggle_pen | undo | rub_out_strays | start_over | hint
 
 // Space isn't among these, since they work even while a button has the focus.
-pub const commands: List<Command<Move>> = [
+pub const commands: List<Command<Shortcut>> = [
   Command { id: :step(Shift(0, -1)), label: "Up", keys: "up" },
   Command { id: :step(Shift(0, 1)), label: "Down", keys: "down" },
   Command { id: :step(Shift(-1, 0)), label: "Left", keys: "left" },
@@ -43,23 +43,20 @@ pub view Keys(game: play) {
     if key.key == " " and not page_has("button:focus") {
       event.prevent_default()
       if not key.repeat { run(:toggle_pen, game) }
-    } else if @listener.press(key, commands) is some(move) {
+    } else if @listener.press(key, commands) is some(shortcut) {
       event.prevent_default()
-      run(move, game)
+      run(shortcut, game)
     }
   }
 }
 
-pub fn run(move: Move, game: play) {
-  match move {
+// A key gives the board the focus, unless it had nothing to rub out, or the figure is now solved.
+fn run(shortcut: Shortcut, game: play) {
+  match shortcut {
     :step(shift) => game.step(shift)
     :toggle_pen => game.toggle_pen()
     :undo => game.take_back()
-    :rub_out_strays => {
-      // With no stray, it doesn't even end a drag, or move the focus.
-      if not game.has_strays { return }
-      game.rub_out_strays()
-    }
+    :rub_out_strays => if not game.rub_out_strays() { return }
     :start_over => game.start_over()
     :hint => game.hint()
   }

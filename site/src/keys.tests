@@ -85,6 +85,7 @@ test "keys still work after a button has disabled or removed itself" {
   expect tab.count(css(".pencil")) == 1
   solve_first_plate(tab)
   tab.click("Draw again")
+  expect tab.is_focused(css("#board"))
   press_all(tab, "space down")
   expect stroke_path(tab) == "M0 0L0 40"
 }
