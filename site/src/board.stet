@@ -7,6 +7,7 @@ import ./pictures/scrawl { Scrawl }
 import ./pictures/shapes { Frame, Point, spots }
 import ./presses
 import ./rules/plates { Plate }
+import ./solving_press
 
 pub view Board(plate: Plate, game: play) {
   live sheet = plate.puzzle().sheet
@@ -33,8 +34,7 @@ pub view Board(plate: Plate, game: play) {
       on.pointercancel={game.interrupt(event.id)}
       on.lostpointercapture={game.interrupt(event.id)}
       on.pointerleave={game.leave()}
-      // A tap ends by clicking whatever is then under the finger, and solving may scroll the page.
-      on.touchend={if game.is_solved { event.prevent_default() }}
+      on.touchend={if game.is_solved { solving_press.cancel_click(event) }}
     >
       <CrystalFills/>
       <g>

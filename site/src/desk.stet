@@ -1,10 +1,8 @@
 // One plate being played: its page, and the notes and buttons beside it.
 import browser
 import icons { Icon }
-import page
-import router
-import widgets/toasts
 import ./board { Board }
+import ./catch_up { CatchUp }
 import ./chimes { Chimes }
 import ./game { play }
 import ./keys
@@ -13,11 +11,9 @@ import ./presses
 import ./rules/answer { Answer }
 import ./rules/plates { Plate }
 import ./rules/slab { Slab }
+import ./solving_press
 import ./strokes { kept_stroke }
 import ./words
-
-// The pixels that are left below a button that's scrolled to, if the board can spare them.
-const button_margin = 16.0
 
 // `onward` is shown once the slabs have been lifted. A desk keeps to the plate that it began with,
 // so each plate needs a `key` of its own.
@@ -25,20 +21,6 @@ pub view Desk(plate: Plate, caption: Str, onward: view(), children: view(), on.s
   live kept = kept_stroke(plate)
   live game =
     play(plate.puzzle(), @kept.dots, on.draw: @kept.save(value), on.solve: on.solve(value))
-
-  // Back and Forward can lead to a desk that's still set up, in this page or in one that the
-  // browser has put by. Another page may have drawn since.
-  task catch_up_on_return {
-    restart on router.url
-
-    catch_up()
-    window.on_pageshow(_ => catch_up())
-  }
-
-  fn catch_up() {
-    @kept.read_again()
-    @game.take_up(@kept.dots)
-  }
 
   <main class="desk" on.mount={presses.shield(element)}>
     <hgroup>
@@ -68,6 +50,7 @@ pub view Desk(plate: Plate, caption: Str, onward: view(), children: view(), on.s
       if @game.is_lifted { <div class="onward">onward()</div> }
       children()
     </section>
+    <CatchUp game={@game} kept={@kept}/>
     <keys.Keys game={@game}/>
     <Chimes game={@game}/>
   </main>
@@ -96,7 +79,7 @@ view Ending(game: play) {
   }
 
   <button
-    on.mount={if game.has_drawn { offer(element) }}
+    on.mount={if game.has_drawn { solving_press.focus_and_scroll_to(element) }}
     class.primary={not game.is_lifted}
     on.click={game.lift_or_lower()}
   >
@@ -107,16 +90,6 @@ view Ending(game: play) {
     }
   </button>
   <button on.click={draw_again()}><Icon name={icons.eraser}/>"Draw again"</button>
-}
-
-// The focus alone would scroll the button to the middle of the window, and the board out of it.
-fn offer(button: HTMLElement) {
-  button.focus(prevent_scroll: true)
-  board = page.rect("#board") else panic("a desk has a board")
-  needed = button.get_bounding_client_rect().bottom - F64(Window.size().1)
-  if needed > 0.0 {
-    window.scroll_by(top: board.y.floor().clamp(needed.ceil(), needed.ceil() + button_margin))
-  }
 }
 
 // Both gauges have the same scale, which shows how short of ink the player is.
@@ -159,20 +132,4 @@ view SlabList(slabs: [Slab]) {
       }
     </ul>
   </div>
-}
-
-pub view CopyLink() {
-  <button class="ghost" on.click={copy_link()}>
-    <Icon name={icons.link}/>"Copy a link to this puzzle"
-  </button>
-}
-
-action copy_link() {
-  skip if running
-
-  if await Clipboard.write(window.location.href) {
-    toasts.show("The link is copied.", kind: :success)
-  } else {
-    toasts.show("This browser wouldn't copy it. Use the link in the address bar.", kind: :warning)
-  }
 }

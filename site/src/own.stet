@@ -1,7 +1,8 @@
 // Puzzles that are cut to order, from someone's own initials.
 import router
 import worker
-import ./desk { CopyLink, Desk }
+import ./copy_link { CopyLink }
+import ./desk { Desk }
 import ./pictures/lettering { Lettering }
 import ./rules/cutter
 import ./rules/monogram { Initial, Letter, Monogram, initials_of, spell }

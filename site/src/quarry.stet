@@ -1,7 +1,8 @@
 // The quarry's screens.
 import icons { Icon }
 import ./answers
-import ./desk { CopyLink, Desk }
+import ./copy_link { CopyLink }
+import ./desk { Desk }
 import ./pictures/lettering { Lettering }
 import ./pictures/scrawl { Scrawl }
 import ./pictures/shapes { Frame }
