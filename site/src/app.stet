@@ -8,10 +8,10 @@ import ./answers
 import ./cabinet { Cabinet }
 import ./chimes { SoundButton }
 import ./desk { Desk }
+import ./double_click
 import ./help { Help }
 import ./keys { focus_board }
 import ./own { OrderForm, OwnPlate }
-import ./presses
 import ./quarry { Quarry, QuarryPuzzle }
 import ./rules/monogram { initials_of, spell }
 import ./rules/plates
@@ -34,8 +34,8 @@ view Page() {
 
   <div
     class="room dark"
-    on.pointerdown={presses.note_pointer_down(event)}
-    on.click={presses.note_click(event)}
+    on.pointerdown={double_click.note_pointer_down(event)}
+    on.click={double_click.note_click(event)}
   >
     <header>
       <p class="wordmark">"Written Under Calcite"</p>

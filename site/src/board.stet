@@ -1,11 +1,11 @@
 // The page that's drawn on.
+import ./double_click
 import ./game { play }
 import ./pictures/crystal { Crystal, CrystalFills, Marks }
 import ./pictures/ink
 import ./pictures/lettering { Lettering }
 import ./pictures/scrawl { Scrawl }
 import ./pictures/shapes { Frame, Point, spots }
-import ./presses
 import ./rules/plates { Plate }
 import ./solving_press
 
@@ -25,7 +25,7 @@ pub view Board(plate: Plate, game: play) {
       tabindex="0"
       aria-label="A dotted page, with the monogram {plate.monogram.spelling()}"
       on.pointerdown={
-        if event.button == 0 and not presses.is_repeat(event) {
+        if event.button == 0 and not double_click.is_repeat(event) {
           game.press(event.id, point_of(event))
         }
       }

@@ -4,10 +4,10 @@ import icons { Icon }
 import ./board { Board }
 import ./catch_up { CatchUp }
 import ./chimes { Chimes }
+import ./double_click
 import ./game { play }
 import ./keys
 import ./pictures/crystal { MarkIcon, ShiftArrow }
-import ./presses
 import ./rules/answer { Answer }
 import ./rules/plates { Plate }
 import ./rules/slab { Slab }
@@ -22,7 +22,7 @@ pub view Desk(plate: Plate, caption: Str, onward: view(), children: view(), on.s
   live game =
     play(plate.puzzle(), @kept.dots, on.draw: @kept.save(value), on.solve: on.solve(value))
 
-  <main class="desk" on.mount={presses.shield(element)}>
+  <main class="desk" on.mount={double_click.shield(element)}>
     <hgroup>
       <p class="caption">{caption}</p>
       <h1 tabindex="-1" autofocus>{plate.title}</h1>

@@ -8,7 +8,7 @@ const boxOf = (tab, selector) =>
   tab.run(selector => document.querySelector(selector).getBoundingClientRect().toJSON(), selector)
 
 await runTests({
-  async "on any screen, it only solves, and leaves the board in view if there's room"(tab) {
+  async "on any screen, the last press only solves, and leaves the board in view if there's room"(tab) {
     const below = seeded(1)
     await tab.send("Emulation.setTouchEmulationEnabled", { enabled: true })
     await tab.visit("/?show=cabinet", "li a")

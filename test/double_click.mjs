@@ -111,5 +111,5 @@ await runTests({
     `after "${label}", a press does nothing just if it's within half a second and 30 pixels`,
     testOpener(label, i + 1),
   ])),
-  "the same goes for a button that appears under the pointer": testButtons,
+  "a button that appears under the pointer ignores a press just if it's within half a second and 30 pixels": testButtons,
 })
