@@ -1,5 +1,5 @@
 // Prints 50 puzzles of each grade, picked from many of the cutter's. It made the listings in
-// site/src/plates, which people now have links to, so its output must never replace them.
+// site/src/listings, which people now have links to, so its output must never replace them.
 import parallel
 import random { Rng }
 import /site/src/pictures/marks { marks_of }

@@ -3,25 +3,26 @@ import json { Json }
 import storage
 import ./notice
 import ./rules/answer { Answer }
-import ./rules/plates { Plate }
+import ./rules/level { Level }
+import ./rules/plates
 import ./saving { writer_for }
 
-data Answers { by_plate: Map<Text, List<(Int, Int)>> = Map() }
-Answers is Json
+data Answers { by_id: Map<Text, List<(Int, Int)>> = Map() }
+Answers is Json { by_id as "by_plate" }  // People have answers under that name already.
 
-fn Answers.find(self, plate: Plate) -> Answer? {
+fn Answers.find(self, level: Level) -> Answer? {
   // A puzzle counts as solved only by the dots under its own id, and only if they solve it.
   claim if result is some(answer) {
-    answer.stroke.is_solved() and @by_plate.get(plate.id) == answer.pairs()
+    answer.stroke.is_solved() and @by_id.get(level.id) == answer.pairs()
   }
 
-  claim if result is some(answer) { answer.stroke.puzzle.figure == plate.monogram.figure() }
+  claim if result is some(answer) { answer.stroke.puzzle.figure == level.monogram.figure() }
   claim if result is some(answer) {
-    answer.stroke.puzzle.slabs == plate.slabs and answer.stroke.puzzle.ink == plate.ink
+    answer.stroke.puzzle.slabs == level.slabs and answer.stroke.puzzle.ink == level.ink
   }
 
-  pairs = try @by_plate.get(plate.id)
-  Answer.from_pairs(plate.puzzle(), pairs)
+  pairs = try @by_id.get(level.id)
+  Answer.from_pairs(level.puzzle(), pairs)
 }
 
 // The two are stored apart, so that damage to one's answers can't empty the other.
@@ -45,20 +46,20 @@ helper shelf(slot: storage.slot<Answers>, key: Str) {
   // The answers that there was no room for.
   var waiting = Map<Text, List<(Int, Int)>>()
 
-  pub fn find(plate: Plate) -> Answer? { slot.value.find(plate) }
+  pub fn find(level: Level) -> Answer? { slot.value.find(level) }
 
-  pub fn save(plate: Plate, answer: Answer) {
-    require answer.stroke.puzzle == plate.puzzle()
+  pub fn save(level: Level, answer: Answer) {
+    require answer.stroke.puzzle == level.puzzle()
 
-    if not add(plate.id, answer.pairs()) {
-      @waiting[plate.id] = answer.pairs()
+    if not add(level.id, answer.pairs()) {
+      @waiting[level.id] = answer.pairs()
       notice.say_unsaved()
       return
     }
 
     // These come afterward, one by one, so that they can't crowd out the new one.
     for id, pairs in copy @waiting {
-      if slot.value.by_plate.has(id) or add(id, pairs) { _ = @waiting.swap_remove(id) }
+      if slot.value.by_id.has(id) or add(id, pairs) { _ = @waiting.swap_remove(id) }
     }
   }
 
@@ -66,9 +67,9 @@ helper shelf(slot: storage.slot<Answers>, key: Str) {
   // Returns false if there's no room.
   fn add(id: Str, pairs: List<(Int, Int)>) -> Bool {
     slot.read_again()
-    if slot.value.by_plate.get(id) == pairs { return true }
+    if slot.value.by_id.get(id) == pairs { return true }
     var answers = copy slot.value
-    answers.by_plate[id] = pairs
+    answers.by_id[id] = pairs
     @writer.write(answers)
     not @writer.has_failed
   }

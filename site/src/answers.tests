@@ -86,13 +86,13 @@ test "an answer that there was no room for counts only once it has been saved" {
 
 const warning = "Your changes couldn't be saved on this device."
 
-fn answer_to(puzzle: Plate) -> List<(Int, Int)> {
-  dots = shortest_answer(puzzle.puzzle()) else panic("there's no answer")
+fn answer_to(level: Level) -> List<(Int, Int)> {
+  dots = shortest_answer(level.puzzle()) else panic("there's no answer")
   dots.map(dot => (dot.x, dot.y))
 }
 
-fn solve(tab: BrowserTab, puzzle: Plate) {
-  draw(tab, answer_to(puzzle))
+fn solve(tab: BrowserTab, level: Level) {
+  draw(tab, answer_to(level))
   expect tab.is_visible("Lift the slabs")
 }
 
@@ -102,15 +102,15 @@ table Shelf | field: Str | screen: Str | onward: Str   | stored_as: Str {
 }
 
 // Four in a row, and one from further on.
-fn Shelf.puzzles(self) -> List<Plate> {
+fn Shelf.levels(self) -> List<Level> {
   match self {
     :cabinet => plates.all[..4] + [plates.all[17]]
-    :quarry => Grade.gentle.plates()[..4] + [Grade.tricky.plates()[0]]
+    :quarry => Grade.gentle.levels()[..4] + [Grade.tricky.levels()[0]]
   }
 }
 
-fn Shelf.shows_solved(self, tab: BrowserTab, puzzle: Plate) -> Bool {
-  tab.count(css("a.solved[href$='{@field}={puzzle.id}'] .scrawl")) == 1
+fn Shelf.shows_solved(self, tab: BrowserTab, level: Level) -> Bool {
+  tab.count(css("a.solved[href$='{@field}={level.id}'] .scrawl")) == 1
 }
 
 fn Shelf.go_on(self, tab: BrowserTab) {
@@ -121,15 +121,15 @@ fn Shelf.go_on(self, tab: BrowserTab) {
 
 // The first puzzle's save fails, and then another tab saves the last's, and this one the second's.
 fn fail_once(shelf: Shelf) -> BrowserTab {
-  puzzles = shelf.puzzles()
-  tab = open_tab("/?{shelf.field}={puzzles[0].id}")
+  levels = shelf.levels()
+  tab = open_tab("/?{shelf.field}={levels[0].id}")
   tab.set_storage_full(true)
-  solve(tab, puzzles[0])
+  solve(tab, levels[0])
   tab.click("Dismiss")
   tab.set_storage_full(false)
-  solve(open_tab("/?{shelf.field}={puzzles[4].id}"), puzzles[4])
+  solve(open_tab("/?{shelf.field}={levels[4].id}"), levels[4])
   shelf.go_on(tab)
-  solve(tab, puzzles[1])
+  solve(tab, levels[1])
   shelf.go_on(tab)
   tab
 }
@@ -137,27 +137,27 @@ fn fail_once(shelf: Shelf) -> BrowserTab {
 test "after a failed save and another tab's answer, later answers are still saved" {
   set_time_limit(3m)
   shelf = each(Shelf.cabinet, :quarry)
-  puzzles = shelf.puzzles()
+  levels = shelf.levels()
   tab = fail_once(shelf)
-  solve(tab, puzzles[2])
+  solve(tab, levels[2])
   shelf.go_on(tab)
-  solve(tab, puzzles[3])
+  solve(tab, levels[3])
   tab.click("Draw again")
   expect not tab.is_visible(warning)
   tab.visit("/?show={shelf.screen}")
-  expect puzzles[1..].all(puzzle => shelf.shows_solved(tab, puzzle))
+  expect levels[1..].all(level => shelf.shows_solved(tab, level))
 }
 
 test "if the room runs out again, the page says so again, and the earlier answers stay" {
   set_time_limit(3m)
   shelf = each(Shelf.cabinet, :quarry)
-  puzzles = shelf.puzzles()
+  levels = shelf.levels()
   tab = fail_once(shelf)
   tab.set_storage_full(true)
-  solve(tab, puzzles[2])
+  solve(tab, levels[2])
   expect tab.is_visible(warning)
   tab.click(css("nav a[href$='{shelf.screen}']"))
-  expect puzzles[1..].map(puzzle => shelf.shows_solved(tab, puzzle)) == [true, false, false, true]
+  expect levels[1..].map(level => shelf.shows_solved(tab, level)) == [true, false, false, true]
 }
 
 fn dismiss_notice(tab: BrowserTab) {
@@ -167,25 +167,25 @@ fn dismiss_notice(tab: BrowserTab) {
 test "whatever came before, an answer is saved or the page says that it wasn't, and none is lost" {
   set_time_limit(5m)
   shelf = each(Shelf.cabinet, :quarry)
-  puzzles = shelf.puzzles()
+  levels = shelf.levels()
   var rng = random.new(Int(shelf))
   tabs = [open_tab("/?show={shelf.screen}"), open_tab("/?show={shelf.screen}")]
-  var counted = List.filled(puzzles.size, false)
+  var counted = List.filled(levels.size, false)
   for _ in 0..14 {
-    (tab, i, is_full) = (tabs[rng.below(2)], rng.below(puzzles.size), rng.below(2) == 0)
+    (tab, i, is_full) = (tabs[rng.below(2)], rng.below(levels.size), rng.below(2) == 0)
     tab.set_storage_full(is_full)
-    tab.click(css("li a[href$='={puzzles[i].id}']"))
+    tab.click(css("li a[href$='={levels[i].id}']"))
     wait(1s)
     tab.press("r")
 
     // From either end, so that a new answer may differ from the saved one.
-    var dots = answer_to(puzzles[i])
+    var dots = answer_to(levels[i])
     if rng.below(2) == 0 { dots.reverse() }
     draw(tab, dots[..dots.size - 1])
     dismiss_notice(tab)
     draw(tab, dots[dots.size - 2..])
     is_stored = (tab.stored(:local, shelf.stored_as) else "").contains(
-      "\"{puzzles[i].id}\":{json.encode(dots)}"
+      "\"{levels[i].id}\":{json.encode(dots)}"
     )
     expect if is_full {
       is_stored or tab.is_visible(warning)
@@ -194,9 +194,9 @@ test "whatever came before, an answer is saved or the page says that it wasn't, 
     }
 
     tab.click(css("nav a[href$='{shelf.screen}']"))
-    shown = puzzles.map(puzzle => shelf.shows_solved(tab, puzzle))
+    shown = levels.map(level => shelf.shows_solved(tab, level))
     expect if is_full { shown == counted } else { shown[i] }
-    expect every other in 0..puzzles.size { shown[other] or not counted[other] }
+    expect every other in 0..levels.size { shown[other] or not counted[other] }
     counted = shown
     tab.set_storage_full(false)
   }

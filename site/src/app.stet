@@ -11,7 +11,7 @@ import ./desk { Desk }
 import ./double_click
 import ./help { Help }
 import ./keys { focus_board }
-import ./own { OrderForm, OwnPlate }
+import ./own { OrderForm, OwnPuzzle }
 import ./quarry { Quarry, QuarryPuzzle }
 import ./rules/monogram { initials_of, spell }
 import ./rules/plates
@@ -68,7 +68,7 @@ view Screen() {
     <NumberedPlate id={id}/>
   } else if router.query("initials") is some(name) {
     if initials_of(name) is some(letters) {
-      <OwnPlate key={spell(letters)} letters={letters}/>
+      <OwnPuzzle key={spell(letters)} letters={letters}/>
     } else {
       <OrderForm/>
     }
@@ -99,7 +99,7 @@ view NumberedPlate(id: Str) {
   if plates.all.find_where(plate => plate.id == id) is some(i) {
     <Desk
       key={id}
-      plate={plates.all[i]}
+      level={plates.all[i]}
       caption="Plate {i + 1} of {plates.all.size}"
       on.solve={answers.cabinet.save(plates.all[i], value)}
     >

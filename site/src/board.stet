@@ -6,11 +6,11 @@ import ./pictures/ink
 import ./pictures/lettering { Lettering }
 import ./pictures/scrawl { Scrawl }
 import ./pictures/shapes { Frame, Point, spots }
-import ./rules/plates { Plate }
+import ./rules/level { Level }
 import ./solving_press
 
-pub view Board(plate: Plate, game: play) {
-  live sheet = plate.puzzle().sheet
+pub view Board(level: Level, game: play) {
+  live sheet = level.puzzle().sheet
   live frame = Frame.around(@sheet)
 
   fn point_of(event: PointerEvent) -> Point {
@@ -23,7 +23,7 @@ pub view Board(plate: Plate, game: play) {
       viewBox={@frame.view_box()}
       role="application"
       tabindex="0"
-      aria-label="A dotted page, with the monogram {plate.monogram.spelling()}"
+      aria-label="A dotted page, with the monogram {level.monogram.spelling()}"
       on.pointerdown={
         if event.button == 0 and not double_click.is_repeat(event) {
           game.press(event.id, point_of(event))
@@ -38,12 +38,12 @@ pub view Board(plate: Plate, game: play) {
     >
       <CrystalFills/>
       <g>
-        for i, slab in plate.slabs key i {
+        for i, slab in level.slabs key i {
           <Crystal slab={slab} tint={i} is_lifted={game.is_lifted}/>
         }
       </g>
-      <g class="slab-marks"><Marks puzzle={plate.puzzle()}/></g>
-      <g class="figure"><Lettering monogram={plate.monogram}/></g>
+      <g class="slab-marks"><Marks puzzle={level.puzzle()}/></g>
+      <g class="figure"><Lettering monogram={level.monogram}/></g>
       <path class="dots" d={spots(@sheet.dots())}/>
       <g class="twins"><ink.Twins stroke={game.stroke} sight={game.sight}/></g>
       <g class="line"><ink.Line dots={game.stroke.dots}/></g>

@@ -3,7 +3,8 @@ import ./answers
 import ./pictures/lettering { Lettering }
 import ./pictures/scrawl { Scrawl }
 import ./pictures/shapes { Frame, outline, polygon }
-import ./rules/plates { Plate }
+import ./rules/level { Level }
+import ./rules/plates
 
 pub view Cabinet() {
   <main>
@@ -23,7 +24,7 @@ pub view Cabinet() {
   </main>
 }
 
-view Specimen(plate: Plate, number: Int) {
+view Specimen(plate: Level, number: Int) {
   live answer = answers.cabinet.find(plate)
 
   <a href="?plate={plate.id}" class.solved={@answer is not none}>

@@ -1,4 +1,4 @@
-// One plate being played: its page, and the notes and buttons beside it.
+// One level being played: its page, and the notes and buttons beside it.
 import browser
 import icons { Icon }
 import ./board { Board }
@@ -9,29 +9,29 @@ import ./game { play }
 import ./keys
 import ./pictures/crystal { MarkIcon, ShiftArrow }
 import ./rules/answer { Answer }
-import ./rules/plates { Plate }
+import ./rules/level { Level }
 import ./rules/slab { Slab }
 import ./solving_press
 import ./strokes { kept_stroke }
 import ./words
 
-// `onward` is shown once the slabs have been lifted. A desk keeps to the plate that it began with,
-// so each plate needs a `key` of its own.
-pub view Desk(plate: Plate, caption: Str, onward: view(), children: view(), on.solve: Answer) {
-  live kept = kept_stroke(plate)
+// `onward` is shown once the slabs have been lifted. A desk keeps to the level that it began with,
+// so each level needs a `key` of its own.
+pub view Desk(level: Level, caption: Str, onward: view(), children: view(), on.solve: Answer) {
+  live kept = kept_stroke(level)
   live game =
-    play(plate.puzzle(), @kept.dots, on.draw: @kept.save(value), on.solve: on.solve(value))
+    play(level.puzzle(), @kept.dots, on.draw: @kept.save(value), on.solve: on.solve(value))
 
   <main class="desk" on.mount={double_click.shield(element)}>
     <hgroup>
       <p class="caption">{caption}</p>
-      <h1 tabindex="-1" autofocus>{plate.title}</h1>
-      <p class="story">{plate.story}</p>
+      <h1 tabindex="-1" autofocus>{level.title}</h1>
+      <p class="story">{level.story}</p>
     </hgroup>
-    <div class="page"><Board plate={plate} game={@game}/></div>
+    <div class="page"><Board level={level} game={@game}/></div>
     <section class="notes" aria-label="Progress">
       <Gauges game={@game}/>
-      <SlabList slabs={plate.slabs}/>
+      <SlabList slabs={level.slabs}/>
       <p class="remark" class.amiss={@game.has_strays} role="status">
         {
           if @game.is_lifted {

@@ -5,8 +5,8 @@ import ./copy_link { CopyLink }
 import ./desk { Desk }
 import ./pictures/lettering { Lettering }
 import ./rules/cutter
+import ./rules/level { Level }
 import ./rules/monogram { Initial, Letter, Monogram, initials_of, spell }
-import ./rules/plates { Plate }
 
 pub view OrderForm() {
   var name = ""
@@ -57,16 +57,16 @@ view Preview(letters: [Letter], is_sample: Bool) {
   </svg>
 }
 
-type Order = cutting | ready(Plate) | stubborn | failed
+type Order = cutting | ready(Level) | stubborn | failed
 
-pub view OwnPlate(letters: List<Letter>) {
+pub view OwnPuzzle(letters: List<Letter>) {
   var order = Order.cutting
 
   task cut_slabs {
     wanted = copy letters
     made = await worker.run(() => cutter.cut(wanted))
     @order = match made {
-      some(some(cut)) => :ready(plate_for(cut))
+      some(some(cut)) => :ready(level_for(cut))
       some(none) => :stubborn
       none => :failed
     }
@@ -80,7 +80,7 @@ pub view OwnPlate(letters: List<Letter>) {
         "The slabs couldn't be cut. Check your connection, and reload."
       </p>
     </main>
-    :ready(plate) => <Desk key={plate.id} plate={plate} caption="Cut to order">
+    :ready(level) => <Desk key={level.id} level={level} caption="Cut to order">
       view onward() {
         <a class="button primary" href="?show=initials">"Cut another"</a>
       }
@@ -100,12 +100,12 @@ view Stubborn(letters: [Letter]) {
   </main>
 }
 
-fn plate_for(cut: cutter.Cut) -> Plate {
+fn level_for(cut: cutter.Cut) -> Level {
   // The desk builds its puzzle from these, so the cutter's claims depend on them.
   claim result.monogram == cut.monogram
   claim result.slabs == cut.puzzle.slabs and result.ink == cut.puzzle.ink
 
-  Plate {
+  Level {
     id: cut.monogram.spelling(),
     title: cut.monogram.title(),
     story: "These slabs were cut for these letters alone. There's just enough ink, and not a drop more.",

@@ -7,7 +7,7 @@ import ./pictures/lettering { Lettering }
 import ./pictures/scrawl { Scrawl }
 import ./pictures/shapes { Frame }
 import ./rules/answer { Answer }
-import ./rules/plates { Plate }
+import ./rules/level { Level }
 import ./rules/puzzle { sheet_for }
 import ./rules/quarry { Grade, locate, next_unsolved }
 import ./rules/stroke { Stroke }
@@ -24,7 +24,7 @@ pub view Quarry() {
 }
 
 view GradeTiles(grade: Grade) {
-  live found = grade.plates().map(plate => answers.quarry.find(plate))
+  live found = grade.levels().map(level => answers.quarry.find(level))
 
   <section aria-label={grade.title}>
     <h2>
@@ -33,30 +33,30 @@ view GradeTiles(grade: Grade) {
       <span class="count">"{@found.count(answer => answer is not none)} of {@found.size}"</span>
     </h2>
     if @found.find_where(answer => answer is none) is some(i) {
-      <a class="button primary" href="?quarry={grade.plates()[i].id}">"Carry on"</a>
+      <a class="button primary" href="?quarry={grade.levels()[i].id}">"Carry on"</a>
     }
     <p class="story">{grade.story}</p>
     <ol>
-      for i, plate in grade.plates() {
-        <li><Tile plate={plate} number={i + 1} answer={@found[i]}/></li>
+      for i, level in grade.levels() {
+        <li><Tile level={level} number={i + 1} answer={@found[i]}/></li>
       }
     </ol>
   </section>
 }
 
-view Tile(plate: Plate, number: Int, answer: Answer?) {
-  live latest = latest_stroke(plate)
+view Tile(level: Level, number: Int, answer: Answer?) {
+  live latest = latest_stroke(level)
   live is_begun =
-    @latest.dots.size > 1 and Stroke.from_pairs(plate.puzzle(), @latest.dots) is not none
-  live frame = Frame.around(sheet_for(plate.monogram.figure(), []))
+    @latest.dots.size > 1 and Stroke.from_pairs(level.puzzle(), @latest.dots) is not none
+  live frame = Frame.around(sheet_for(level.monogram.figure(), []))
 
-  <a class="tile" class.solved={answer is not none} href="?quarry={plate.id}">
+  <a class="tile" class.solved={answer is not none} href="?quarry={level.id}">
     <b>{number}</b>
     <svg viewBox={@frame.view_box()} aria-hidden="true">
       if answer is some(solved) {
         <Scrawl dots={solved.stroke.dots}/>
       } else {
-        <g class="figure"><Lettering monogram={plate.monogram}/></g>
+        <g class="figure"><Lettering monogram={level.monogram}/></g>
       }
     </svg>
     if answer is not none {
@@ -69,12 +69,12 @@ view Tile(plate: Plate, number: Int, answer: Answer?) {
 
 pub view QuarryPuzzle(id: Str) {
   if locate(id) is some((grade, i)) {
-    plate = grade.plates()[i]
+    level = grade.levels()[i]
     <Desk
       key={id}
-      plate={plate}
-      caption="{grade.title} {i + 1} of {grade.plates().size}"
-      on.solve={answers.quarry.save(plate, value)}
+      level={level}
+      caption="{grade.title} {i + 1} of {grade.levels().size}"
+      on.solve={answers.quarry.save(level, value)}
     >
       view onward() { <LinkOnward grade={grade} after={i}/> }
       <CopyLink/>
@@ -86,10 +86,10 @@ pub view QuarryPuzzle(id: Str) {
 }
 
 view LinkOnward(grade: Grade, after: Int) {
-  live is_solved = grade.plates().map(plate => answers.quarry.find(plate) is not none)
+  live is_solved = grade.levels().map(level => answers.quarry.find(level) is not none)
 
   if next_unsolved(@is_solved, after) is some(i) {
-    <a class="button primary" href="?quarry={grade.plates()[i].id}">
+    <a class="button primary" href="?quarry={grade.levels()[i].id}">
       "Next puzzle"<Icon name={icons.arrow_right}/>
     </a>
   } else {

@@ -8,7 +8,7 @@ import ./rules/solver { shortest_answer }
 with test_tabs
 
 fn answer_to(grade: Grade, number: Int) -> List<(Int, Int)> {
-  dots = shortest_answer(grade.plates()[number - 1].puzzle()) else panic("there's no answer")
+  dots = shortest_answer(grade.levels()[number - 1].puzzle()) else panic("there's no answer")
   dots.map(dot => (dot.x, dot.y))
 }
 
@@ -33,10 +33,10 @@ test "an address opens its puzzle, with just the figure, slabs and ink that it's
   set_time_limit(5m)
   tab = open_blank_tab()
   (grade, title) = each((Grade.gentle, "Gentle"), (:tricky, "Tricky"), (:fiendish, "Fiendish"))
-  for i, plate in grade.plates() {
+  for i, level in grade.levels() {
     tab.visit("/?quarry={title.lower_ascii()}-{i + 1}")
     expect tab.texts(css("hgroup .caption")) == ["{title} {i + 1} of 50"]
-    expect_board_shows(tab, plate.puzzle())
+    expect_board_shows(tab, level.puzzle())
   }
 }
 
@@ -195,7 +195,7 @@ test "a puzzle of your own with the same initials has its own stroke and answer"
   tab.visit("/?quarry=gentle-1")
   expect tab.is_visible("Lift the slabs") and stroke_path(tab) == solved
 
-  expect Grade.gentle.plates()[1].title == "P. R."
+  expect Grade.gentle.levels()[1].title == "P. R."
   tab.visit("/?initials=PR")
   expect becomes_true(20s, () => tab.is_visible("Hint"))
   while tab.is_enabled("Hint") { tab.click("Hint") }

@@ -2,14 +2,14 @@
 import json { Json }
 import storage
 import ./notice
-import ./rules/plates { Plate }
+import ./rules/level { Level }
 import ./rules/stroke { Stroke }
 import ./saving { writer_for }
 
 data SavedStroke { dots: List<(Int, Int)> = [] }
 SavedStroke is Json
 
-fn stroke_key(plate: Plate) -> Text { "stroke/{plate.id}" }
+fn stroke_key(level: Level) -> Text { "stroke/{level.id}" }
 
 // A stroke that there was no room for, and the saved one that it should have replaced.
 data Unsaved { dots: List<(Int, Int)>, instead_of: SavedStroke }
@@ -17,11 +17,11 @@ data Unsaved { dots: List<(Int, Int)>, instead_of: SavedStroke }
 var unsaved = Map<Text, Unsaved>()
 
 // The stroke that a puzzle opens with.
-pub helper latest_stroke(plate: Plate) {
-  pub live slot = storage.slot(stroke_key(plate), SavedStroke {})  // Only `kept_stroke` needs this.
+pub helper latest_stroke(level: Level) {
+  pub live slot = storage.slot(stroke_key(level), SavedStroke {})  // Only `kept_stroke` needs this.
 
   // An unsaved stroke is the latest only until another page saves one.
-  pub live dots = if @unsaved.get(plate.id) is some(held) and held.instead_of == @slot.value {
+  pub live dots = if @unsaved.get(level.id) is some(held) and held.instead_of == @slot.value {
     held.dots
   } else {
     @slot.value.dots
@@ -29,9 +29,9 @@ pub helper latest_stroke(plate: Plate) {
 }
 
 // The same, for a puzzle that's being played, and so has new strokes to save.
-pub helper kept_stroke(plate: Plate) {
-  live latest = latest_stroke(plate)
-  live writer = writer_for(@latest.slot, stroke_key(plate), SavedStroke {})
+pub helper kept_stroke(level: Level) {
+  live latest = latest_stroke(level)
+  live writer = writer_for(@latest.slot, stroke_key(level), SavedStroke {})
 
   pub live dots = @latest.dots
 
@@ -41,12 +41,12 @@ pub helper kept_stroke(plate: Plate) {
     had_failed = @writer.has_failed
     @writer.write(SavedStroke { dots: stroke.pairs() })
     if @writer.has_failed {
-      @unsaved[plate.id] = Unsaved { dots: stroke.pairs(), instead_of: @latest.slot.value }
+      @unsaved[level.id] = Unsaved { dots: stroke.pairs(), instead_of: @latest.slot.value }
 
       // A notice at each step could never be dismissed, but this may be the only copy of an answer.
       if not had_failed or stroke.is_solved() { notice.say_unsaved() }
     } else {
-      _ = @unsaved.swap_remove(plate.id)
+      _ = @unsaved.swap_remove(level.id)
     }
   }
 }

@@ -1,11 +1,12 @@
 // The monograms of people who studied light and crystals, roughly from easy to hard. Each was
 // picked from several hundred of the cutter's puzzles, for its few slabs and its many false starts.
 import ../rules/grid { Shift }
+import ../rules/level { Level }
 import ../rules/monogram { Initial }
-import ../rules/plates { Plate, slab }
+import ../rules/plates { slab }
 
-pub const people: List<Plate> = [
-  Plate(
+pub const people: List<Level> = [
+  Level(
     "faraday",
     "Michael Faraday",
     "In 1845 he looked through a calcite prism, and saw a magnet twist a beam of light.",
@@ -16,7 +17,7 @@ pub const people: List<Plate> = [
     ],
     ink: 14,
   ),
-  Plate(
+  Level(
     "land",
     "Edwin Land",
     "His cheap sheets of Polaroid put most of the world's calcite prisms out of work.",
@@ -27,7 +28,7 @@ pub const people: List<Plate> = [
     ],
     ink: 14,
   ),
-  Plate(
+  Level(
     "pasteur",
     "Louis Pasteur",
     "Before he turned to germs, he sorted tiny crystals from their mirror twins by hand.",
@@ -39,7 +40,7 @@ pub const people: List<Plate> = [
     ],
     ink: 14,
   ),
-  Plate(
+  Level(
     "lonsdale",
     "Kathleen Lonsdale",
     "She read crystals by X-ray, and showed in 1929 that the benzene ring is flat.",
@@ -51,7 +52,7 @@ pub const people: List<Plate> = [
     ],
     ink: 13,
   ),
-  Plate(
+  Level(
     "wollaston",
     "William Hyde Wollaston",
     "His prism splits one beam neatly into two. Even his initials come doubled.",
@@ -62,7 +63,7 @@ pub const people: List<Plate> = [
     ],
     ink: 22,
   ),
-  Plate(
+  Level(
     "huygens",
     "Christiaan Huygens",
     "In 1690 he explained the second image with a second wave, which spreads unevenly through the stone.",
@@ -74,7 +75,7 @@ pub const people: List<Plate> = [
     ],
     ink: 17,
   ),
-  Plate(
+  Level(
     "nicol",
     "William Nicol",
     "In 1828 he cut a crystal in two and glued it back with balsam, all to be rid of the twin.",
@@ -86,7 +87,7 @@ pub const people: List<Plate> = [
     ],
     ink: 19,
   ),
-  Plate(
+  Level(
     "malus",
     "Étienne Malus",
     "He turned a crystal toward the sunset in a palace window, and saw the two images fade by turns.",
@@ -99,7 +100,7 @@ pub const people: List<Plate> = [
     ],
     ink: 20,
   ),
-  Plate(
+  Level(
     "somerville",
     "Mary Somerville",
     "Her best seller of 1834 brought double refraction to readers who had never held a crystal.",
@@ -112,7 +113,7 @@ pub const people: List<Plate> = [
     ],
     ink: 19,
   ),
-  Plate(
+  Level(
     "brewster",
     "David Brewster",
     "Two images weren't enough for him. While studying polarized light, he invented the kaleidoscope.",
@@ -124,7 +125,7 @@ pub const people: List<Plate> = [
     ],
     ink: 20,
   ),
-  Plate(
+  Level(
     "newton",
     "Isaac Newton",
     "The strange stone from Iceland made him wonder whether a ray of light has sides.",
@@ -137,7 +138,7 @@ pub const people: List<Plate> = [
     ],
     ink: 19,
   ),
-  Plate(
+  Level(
     "bragg",
     "William Lawrence Bragg",
     "He found where calcite's atoms sit, and then worked out from them why it sees double.",
@@ -150,7 +151,7 @@ pub const people: List<Plate> = [
     ],
     ink: 26,
   ),
-  Plate(
+  Level(
     "bartholin",
     "Rasmus Bartholin",
     "In 1669 he set a clear stone from Iceland over a mark on a page, and saw two. It all began here.",

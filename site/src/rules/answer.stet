@@ -14,7 +14,7 @@ pub fn Answer.of(stroke: Stroke) -> Answer? {
 
 pub fn Answer.pairs(self) -> List<(Int, Int)> { @stroke.pairs() }
 
-// A saved stroke is judged afresh, since it may have been edited, or drawn for an older plate.
+// A saved stroke is judged afresh, since it may have been edited, or drawn for an older puzzle.
 pub fn Answer.from_pairs(puzzle: Puzzle, pairs: [(Int, Int)]) -> Answer? {
   claim if result is some(answer) {
     identical(answer.stroke.puzzle, puzzle) and answer.pairs() == pairs

@@ -1,8 +1,8 @@
 // The quarry's fixed puzzles. They're listed in full, and not cut afresh, so that they open at once
 // and no change to the cutter can move them.
 import ./grid { Shift }
+import ./level { Level }
 import ./monogram { Initial, Letter, Monogram }
-import ./plates { Plate }
 import ./slab { Slab, Span }
 
 pub table Grade | title: Str | story: Str {
@@ -11,28 +11,28 @@ pub table Grade | title: Str | story: Str {
   fiendish      | "Fiendish" | "A hundred false trails or more, and still only one scrawl."
 }
 
-const gentle_listing: Str = embed "../plates/gentle.txt"
-const tricky_listing: Str = embed "../plates/tricky.txt"
-const fiendish_listing: Str = embed "../plates/fiendish.txt"
+const gentle_listing: Str = embed "../listings/gentle.txt"
+const tricky_listing: Str = embed "../listings/tricky.txt"
+const fiendish_listing: Str = embed "../listings/fiendish.txt"
 
-const by_grade: List<List<Plate>> = [
+const by_grade: List<List<Level>> = [
   read_listing(:gentle, gentle_listing),
   read_listing(:tricky, tricky_listing),
   read_listing(:fiendish, fiendish_listing),
 ]
 
 // In the order of their numbers. Each one's id is like "tricky-7".
-pub fn Grade.plates(self) -> [Plate] { by_grade[Int(self)] }
+pub fn Grade.levels(self) -> [Level] { by_grade[Int(self)] }
 
 // The grade of the puzzle with just this id, and its position there.
 pub fn locate(id: Str) -> (Grade, Int)? {
-  claim if result is some((grade, i)) { grade.plates().get(i)?.id == id }
+  claim if result is some((grade, i)) { grade.levels().get(i)?.id == id }
   claim if result is none {
-    every grade: Grade { grade.plates().all(plate => plate.id != id) }
+    every grade: Grade { grade.levels().all(level => level.id != id) }
   }
 
   for grade in Grade.all {
-    if grade.plates().find_where(plate => plate.id == id) is some(i) { return (grade, i) }
+    if grade.levels().find_where(level => level.id == id) is some(i) { return (grade, i) }
   }
 
   none
@@ -64,17 +64,17 @@ pub fn next_unsolved(is_solved: [Bool], after: Int) -> Int? {
   none
 }
 
-fn read_listing(grade: Grade, listing: Str) -> List<Plate> {
+fn read_listing(grade: Grade, listing: Str) -> List<Level> {
   lines = listing.lines()
-  List.filled_by(lines.size, i => read_plate("{grade.name}-{i + 1}", lines[i]))
+  List.filled_by(lines.size, i => read_level("{grade.name}-{i + 1}", lines[i]))
 }
 
 // A line has where each letter stands, the ink, and each slab's four spans and its shift, as in
 // "a 0 0, l 4 2; 13; 3 8 1 5 6 12 0 7 by -4 2, 0 4 -1 3 -1 3 -3 5 by -1 1".
-fn read_plate(id: Str, line: Str) -> Plate {
+fn read_level(id: Str, line: Str) -> Level {
   [initials, ink, slabs] = line.split(';').list() else panic("{id} should have three parts")
   monogram = Monogram { initials: initials.split(',').list().map(read_initial) }
-  Plate {
+  Level {
     id,
     title: monogram.title(),
     story: "Only one scrawl makes this figure, and it takes every drop of the ink.",

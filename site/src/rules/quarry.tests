@@ -8,11 +8,11 @@ import ./solver { shortest_answer }
 import ./stroke { Stroke }
 import ./survey { Survey, survey }
 
-fn all_plates() -> List<Plate> { Grade.all.flat_map(grade => grade.plates()) }
+fn all_levels() -> List<Level> { Grade.all.flat_map(grade => grade.levels()) }
 
 // The ticket's table.
-fn meets_terms(grade: Grade, plate: Plate, found: Survey) -> Bool {
-  (letters, slabs) = (plate.monogram.initials.size, plate.slabs.size)
+fn meets_terms(grade: Grade, level: Level, found: Survey) -> Bool {
+  (letters, slabs) = (level.monogram.initials.size, level.slabs.size)
   match grade {
     :gentle => letters == 2 and slabs <= 4 and 3 <= found.false_trails <= 19
     :tricky =>
@@ -24,13 +24,13 @@ fn meets_terms(grade: Grade, plate: Plate, found: Survey) -> Bool {
 test "each grade has 50 puzzles that meet its terms, and their false trails never fall" {
   set_time_limit(10m)
   grade = Grade.all[each(0..3)]
-  expect grade.plates().size == 50
+  expect grade.levels().size == 50
   var trails = List<Int>()
-  for plate in grade.plates() {
-    puzzle = plate.puzzle()
+  for level in grade.levels() {
+    puzzle = level.puzzle()
     found = plain_survey(puzzle)
     expect survey(puzzle) == found
-    expect meets_terms(grade, plate, found)
+    expect meets_terms(grade, level, found)
     expect found.scrawls == 1 and found.needs_last_drop
     expect 3 * puzzle.ink <= 2 * puzzle.figure.size
     trails.push(found.false_trails)
@@ -40,21 +40,21 @@ test "each grade has 50 puzzles that meet its terms, and their false trails neve
 }
 
 test "no two have the same initials" {
-  expect Set.of(all_plates().map(plate => plate.monogram.spelling())).size == 150
+  expect Set.of(all_levels().map(level => level.monogram.spelling())).size == 150
 }
 
 // A puzzle of your own has its initials, in capitals, for an id.
 test "none shares its id, and so its saved stroke, with any other puzzle" {
-  ids = all_plates().map(plate => plate.id)
+  ids = all_levels().map(level => level.id)
   expect Set.of(ids + plates.all.map(plate => plate.id)).size == 150 + 18
   expect ids.all(id => id != id.upper_ascii())
 }
 
 test "dragging along each one's hints solves it" {
   set_time_limit(2m)
-  for plate in all_plates() {
-    dots = shortest_answer(plate.puzzle()) else panic("{plate.id} has no answer")
-    var attempt = Attempt(Stroke(plate.puzzle()))
+  for level in all_levels() {
+    dots = shortest_answer(level.puzzle()) else panic("{level.id} has no answer")
+    var attempt = Attempt(Stroke(level.puzzle()))
     _ = attempt.make(:press(dots[0]))
     for dot in dots[1..] { _ = attempt.make(:drag(dot)) }
 
@@ -64,22 +64,22 @@ test "dragging along each one's hints solves it" {
 
 test "each one's marks lie on their own slabs, and hide nothing" {
   set_time_limit(2m)
-  for plate in all_plates() { expect_good_marks(plate.puzzle()) }
+  for level in all_levels() { expect_good_marks(level.puzzle()) }
 }
 
-fn describe(plate: Plate) -> Text {
-  steps = plate.puzzle().figure.keys().map(s => "{s.from.x} {s.from.y} {s.to.x} {s.to.y}")
-  slabs = plate.slabs.map(slab => {
+fn describe(level: Level) -> Text {
+  steps = level.puzzle().figure.keys().map(s => "{s.from.x} {s.from.y} {s.to.x} {s.to.y}")
+  slabs = level.slabs.map(slab => {
     spans = [slab.x, slab.y, slab.sum, slab.difference].map(span => "{span.low}..{span.high}")
     "{spans.join(" ")} by {slab.shift.right} {slab.shift.down}"
   })
 
-  "{plate.id}: {plate.title}; {plate.ink}; {slabs.join(", ")}; {steps.sorted().join(", ")}"
+  "{level.id}: {level.title}; {level.ink}; {slabs.join(", ")}; {steps.sorted().join(", ")}"
 }
 
 // If this fails, links that people have sent would open something else: mend the code, not the pin.
 test "each id stands for the figure, slabs and ink that it always has" {
-  pins = Grade.all.map(grade => codec.hex(sha256(grade.plates().map(describe).join("\n"))[..4]))
+  pins = Grade.all.map(grade => codec.hex(sha256(grade.levels().map(describe).join("\n"))[..4]))
   expect pins.join(" ") == "de1c5f7e 54ae54d5 e99d155e"
 }
 
