@@ -27,6 +27,7 @@ p, h1, h2 { margin: 0 }
 hgroup { display: grid; gap: 0.5rem }
 h1 { font-size: 2.3rem; font-weight: 400; line-height: 1.1; letter-spacing: 0 }
 .story { font: 1.1rem/1.5 var(--font-heading); color: var(--soft) }
+.alert { width: fit-content; margin: 0 auto 1rem }
 
 .caption {
   font: 600 0.72rem/1.4 var(--font-sans);

@@ -5,7 +5,6 @@ header { display: flex; align-items: center; justify-content: space-between; gap
 
 nav { display: flex; gap: 0.25rem; margin-inline-start: auto }
 .tally { color: var(--gold); font-variant-numeric: tabular-nums }
-.alert { width: fit-content; margin: 0 auto 1rem }
 
 /* Four icons are hard to tell apart, so it's the words that stay on a narrow screen. */
 @media (max-width: 58rem) {

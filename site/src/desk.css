@@ -15,8 +15,8 @@ h1 { outline: none }
 .gauge { display: grid; grid-template-columns: 1fr auto; align-items: baseline; gap: 0.3rem }
 .reading { color: var(--soft); font-variant-numeric: tabular-nums }
 .reading b { font: 1.4rem/1 var(--font-heading); color: var(--cream) }
-.marks { grid-column: 1 / -1; display: flex; gap: 2px; height: 0.8rem; transform: skewX(-15deg) }
-.marks span { flex: 1; background: #ffffff1f; transition: background 0.2s }
+.bars { grid-column: 1 / -1; display: flex; gap: 2px; height: 0.8rem; transform: skewX(-15deg) }
+.bars span { flex: 1; background: #ffffff1f; transition: background 0.2s }
 .of-drops .full { background: var(--cream) }
 .of-steps .full { background: var(--gold) }
 
@@ -63,7 +63,7 @@ h1 { outline: none }
   .story { font-size: 1rem; line-height: 1.35 }
   .notes { gap: 0.7rem }
   .gauges { grid-template-columns: 1fr 1fr }
-  .marks { gap: 1px; height: 0.5rem }
+  .bars { gap: 1px; height: 0.5rem }
   .remark { font-size: 1rem }
   .legend { order: 1 }
   .onward { margin-top: 0 }

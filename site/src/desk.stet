@@ -113,8 +113,8 @@ view Gauge(label: Str, unit: Literal, amount: Int, total: Int, scale: Int) {
   <div class="gauge of-{unit}">
     <h2 class="caption">{label}</h2>
     <p class="reading"><b>{amount}</b>" of {total} {unit}"</p>
-    <div class="marks" style.width="{100 * total / scale}%">
-      for mark in 0..total { <span class.full={mark < amount}></span> }
+    <div class="bars" style.width="{100 * total / scale}%">
+      for bar in 0..total { <span class.full={bar < amount}></span> }
     </div>
   </div>
 }

@@ -1,6 +1,6 @@
 main { display: grid; gap: 2rem; max-width: 62rem; margin: 0 auto; padding: 0.5rem clamp(1rem, 3vw, 2rem) 3rem }
 hgroup { text-align: center }
-.alert { width: fit-content; max-width: calc(100% - 2rem); margin: 0 auto 1rem }
+.inset { max-width: calc(100% - 2rem) }
 
 section { display: grid; grid-template-columns: 1fr auto; align-items: center; gap: 0.3rem 1rem }
 section > .story, ol { grid-column: 1 / -1 }

@@ -80,7 +80,9 @@ pub view QuarryPuzzle(id: Str) {
       <CopyLink/>
     </Desk>
   } else {
-    <p class="alert warning" role="alert">"There's no such puzzle, so here's the whole quarry."</p>
+    <p class="alert warning inset" role="alert">
+      "There's no such puzzle, so here's the whole quarry."
+    </p>
     <Quarry/>
   }
 }

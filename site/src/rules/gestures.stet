@@ -28,7 +28,7 @@ fn follow(edit stroke: Stroke, route: [Dot]) -> Refusal? {
 }
 
 // Until something is drawn, the pen can be put down anywhere.
-pub fn put_down(edit stroke: Stroke, dot: Dot) -> Refusal? {
+fn put_down(edit stroke: Stroke, dot: Dot) -> Refusal? {
   if not stroke.puzzle.sheet.has(dot) { return :off_the_page }
   stroke.keep(0)
   stroke.add(dot)
