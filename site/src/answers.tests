@@ -2,7 +2,7 @@ import random
 import test_tabs { BrowserTab, css, open_blank_tab, open_tab, wait }
 import ./hands { draw, gauges, hold, press_all, solve_first_plate, tap, wait_for_slabs }
 import ./rules/quarry { Grade }
-import ./rules/solver { shortest_answer }
+import ./solutions { answer_to, solve }
 
 with test_tabs
 
@@ -85,16 +85,6 @@ test "an answer that there was no room for counts only once it has been saved" {
 }
 
 const warning = "Your changes couldn't be saved on this device."
-
-fn answer_to(level: Level) -> List<(Int, Int)> {
-  dots = shortest_answer(level.puzzle()) else panic("there's no answer")
-  dots.map(dot => (dot.x, dot.y))
-}
-
-fn solve(tab: BrowserTab, level: Level) {
-  draw(tab, answer_to(level))
-  expect tab.is_visible("Lift the slabs")
-}
 
 table Shelf | field: Str | screen: Str | onward: Str   | stored_as: Str {
   cabinet   | "plate"    | "cabinet"   | "Next plate"  | "answers"

@@ -1,9 +1,8 @@
-import json
 import test_tabs { becomes_true, css, open_blank_tab, open_tab, role, wait }
 import ./eyes { ink_on_board, target_in }
 import ./hands { draw, gauges, solve_first_plate, stroke_path }
 import ./rules/plates
-import ./rules/solver { shortest_answer }
+import ./solutions { answers_to, solve, stored_form }
 
 with test_tabs
 
@@ -75,8 +74,7 @@ test "the whole game can be played through" {
   tab = open_tab("/")
   for i, plate in plates.all {
     expect tab.texts(css("h1")) == [plate.title]
-    answer = shortest_answer(plate.puzzle()) else panic("there's no answer")
-    draw(tab, answer.map(dot => (dot.x, dot.y)))
+    solve(tab, plate)
     expect ink_on_board(tab) == target_in(tab, "#board")
     tab.click("Lift the slabs")
     tab.click(if i < 17 { "Next plate" } else { "See your scrawls" })
@@ -144,20 +142,10 @@ test "the header's words can be read at any width, and lead to the quarry" {
   expect tab.address() == "/?show=quarry" and tab.texts(css("h1")) == ["The quarry"]
 }
 
-// The answers as they were stored before there was a quarry.
-fn old_storage(except: Str) -> Text {
-  entries = plates.all.filter(plate => plate.id != except).map(plate => {
-    dots = shortest_answer(plate.puzzle()) else panic("there's no answer")
-    "\"{plate.id}\":{json.encode(dots.map(dot => (dot.x, dot.y)))}"
-  })
-
-  `{"by_plate":{` + entries.join(",") + `}}`
-}
-
 test "what was saved before the quarry stays, and 18 answers lead the bare address there" {
   set_time_limit(2m)
   tab = open_blank_tab()
-  tab.store(:local, "answers", old_storage(""))
+  tab.store(:local, "answers", stored_form(answers_to(plates.all)))
   tab.store(:local, "stroke/AL", `{"dots":[[0,6],[0,5],[0,4]]}`)
   tab.visit("/")
   expect tab.address() == "/?show=quarry" and tab.texts(css(".tally")) == ["18/18"]
@@ -166,14 +154,15 @@ test "what was saved before the quarry stays, and 18 answers lead the bare addre
   expect becomes_true(20s, () => stroke_path(tab) == "M0 240L0 200L0 160")
   expect tab.texts(css(".slabs li span")) == ["4 left, 2 down", "1 left, 1 down", "4 left, 4 up"]
 
-  tab.store(:local, "answers", old_storage("only-once"))
+  all_but_one = plates.all.filter(plate => plate.id != "only-once")
+  tab.store(:local, "answers", stored_form(answers_to(all_but_one)))
   tab.visit("/")
   expect tab.address() == "/?plate=only-once" and tab.is_visible("Plate 5 of 18")
 }
 
 test "damage to the quarry's answers leaves the cabinet's alone" {
   tab = open_blank_tab()
-  tab.store(:local, "answers", old_storage(""))
+  tab.store(:local, "answers", stored_form(answers_to(plates.all)))
   tab.store(:local, "quarry", `{"by_plate":{"gentle-1":[[0,`)
   tab.visit("/?show=quarry")
   expect tab.texts(css(".tally")) == ["18/18"] and tab.count(css(".tile")) == 150

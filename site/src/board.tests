@@ -1,5 +1,6 @@
 import test_tabs { css, open_blank_tab, open_tab }
 import ./eyes { expect_board_shows, lines_of, target_in }
+import ./hands { take_all_hints }
 import ./rules/plates
 import ./rules/stroke { Stroke }
 
@@ -26,8 +27,7 @@ test "the last hint pencils in a whole answer to each plate" {
   tab = open_blank_tab()
   for plate in plates.all {
     tab.visit("/?plate={plate.id}")
-    while tab.is_enabled("Hint") { tab.click("Hint") }
-
+    take_all_hints(tab)
     expect Stroke.through(plate.puzzle(), lines_of(tab, ".lead")[0])?.is_solved() == true
   }
 }

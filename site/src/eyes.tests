@@ -20,6 +20,11 @@ pub fn lines_of(tab: BrowserTab, selector: Str) -> List<List<Dot>> {
   path.replace("h0", "").split('M').list()[1..].map(line => line.split('L').list().map(dot_at))
 }
 
+// The dots of a path's first line, in the form that `draw` takes.
+pub fn pairs_of(tab: BrowserTab, selector: Str) -> List<(Int, Int)> {
+  lines_of(tab, selector)[0].map(dot => (dot.x, dot.y))
+}
+
 // The segments of the monogram that's drawn in a picture.
 pub fn target_in(tab: BrowserTab, picture: Str) -> Set<Segment> {
   var segments = List<Segment>()

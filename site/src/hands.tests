@@ -44,6 +44,10 @@ pub fn press_all(tab: BrowserTab, keys: Str) {
   for key in keys.words() { tab.press(key) }
 }
 
+pub fn take_all_hints(tab: BrowserTab) {
+  while tab.is_enabled("Hint") { tab.click("Hint") }
+}
+
 pub fn solve_first_plate(tab: BrowserTab) {
   draw(tab, [(0, 0), (3, 0), (4, 1), (4, 2), (3, 3), (0, 3), (0, 0)])
 }

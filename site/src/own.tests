@@ -1,14 +1,12 @@
-import test_tabs { BrowserTab, becomes_true, css, open_tab, role }
+import test_tabs { becomes_true, css, open_tab, role }
 import ./eyes { expect_board_shows }
-import ./hands { draw, wait_for_slabs }
-import ./rules/solver { shortest_answer }
+import ./hands { wait_for_slabs }
+import ./solutions { solve }
 
 with test_tabs
 
-fn solve_al(tab: BrowserTab) {
-  cut = cutter.cut([:a, :l]) else panic("there's no puzzle")
-  answer = shortest_answer(cut.puzzle) else panic("there's no answer")
-  draw(tab, answer.map(dot => (dot.x, dot.y)))
+fn level_al() -> Level {
+  level_for(cutter.cut([:a, :l]) else panic("there's no puzzle"))
 }
 
 test "a name becomes a puzzle, which can be solved" {
@@ -21,7 +19,7 @@ test "a name becomes a puzzle, which can be solved" {
   wait_for_slabs(tab)
   expect tab.texts(css("h1")) == ["A. L."]
 
-  solve_al(tab)
+  solve(tab, level_al())
   tab.click("Lift the slabs")
   expect tab.is_visible("Cut another") and tab.texts(css(".tally")) == ["0/18"]
   expect tab.stored_keys(:local) == ["stroke/AL"]
@@ -76,7 +74,7 @@ test "the answer to a puzzle of your own is there when you open its link again" 
   set_time_limit(2m)
   tab = open_tab("/?initials=AL")
   wait_for_slabs(tab)
-  solve_al(tab)
+  solve(tab, level_al())
   tab.visit("/?initials=ada%20lovelace")
   wait_for_slabs(tab)
   expect tab.is_visible("Lift the slabs")

@@ -1,27 +1,10 @@
-import json
 import test_tabs { BrowserTab, becomes_true, css, open_blank_tab, open_tab, role }
-import ./eyes { expect_board_shows, ink_on_board, lines_of, target_in }
-import ./hands { draw, press_all, stroke_path, tap }
+import ./eyes { expect_board_shows, ink_on_board, pairs_of, target_in }
+import ./hands { draw, press_all, stroke_path, take_all_hints, tap }
 import ./rules/quarry { Grade }
-import ./rules/solver { shortest_answer }
+import ./solutions { answer_to, answers_to, quarry_level, solve, stored_form }
 
 with test_tabs
-
-fn answer_to(grade: Grade, number: Int) -> List<(Int, Int)> {
-  dots = shortest_answer(grade.levels()[number - 1].puzzle()) else panic("there's no answer")
-  dots.map(dot => (dot.x, dot.y))
-}
-
-fn solve(tab: BrowserTab, grade: Grade, number: Int) {
-  tab.visit("/?quarry={grade.name}-{number}")
-  draw(tab, answer_to(grade, number))
-  expect tab.is_visible("Lift the slabs")
-}
-
-fn store_answers(tab: BrowserTab, answers: [(Text, List<(Int, Int)>)]) {
-  entries = answers.map(((id, dots)) => "\"{id}\":{json.encode(dots)}")
-  tab.store(:local, "quarry", `{"by_plate":{` + entries.join(",") + `}}`)
-}
 
 fn tallies(tab: BrowserTab) -> List<Text> { tab.texts(css(".count")) }
 
@@ -46,9 +29,8 @@ test "it plays like a plate, with hints, Undo and the reveal" {
   press_all(tab, "space right")
   tab.click("Undo")
   expect stroke_path(tab) == "M0 0"
-  while tab.is_enabled("Hint") { tab.click("Hint") }
-
-  draw(tab, lines_of(tab, ".lead")[0].map(dot => (dot.x, dot.y)))
+  take_all_hints(tab)
+  draw(tab, pairs_of(tab, ".lead"))
   expect ink_on_board(tab) == target_in(tab, "#board")
   tab.click("Lift the slabs")
   expect tab.count(css(".scrawl")) == 1 and tab.texts(css(".tally")) == ["0/18"]
@@ -95,7 +77,7 @@ test "any other address says that there's no such puzzle, and shows the quarry" 
 
 test "a tile says Begun once a step is drawn, and keeps its scrawl after Draw again" {
   set_time_limit(3m)
-  answer = answer_to(:tricky, 7)
+  answer = answer_to(quarry_level(:tricky, 7))
   tab = open_tab("/?quarry=tricky-7")
   quarry = open_tab("/?show=quarry")
   tap(tab, answer[0].0, answer[0].1)
@@ -105,7 +87,7 @@ test "a tile says Begun once a step is drawn, and keeps its scrawl after Draw ag
   expect quarry.texts(css(".tile:has(small)")) == ["7 Begun"]
   expect quarry.texts(css(tile("tricky-7"))) == ["7 Begun"]
   tab.reload()
-  expect lines_of(tab, "#board .stroke")[0].map(dot => (dot.x, dot.y)) == answer[..3]
+  expect pairs_of(tab, "#board .stroke") == answer[..3]
 
   draw(tab, answer[2..])
   tab.click("Lift the slabs")
@@ -113,7 +95,7 @@ test "a tile says Begun once a step is drawn, and keeps its scrawl after Draw ag
   tab.click("Draw again")
   draw(tab, answer[..2])
   tab.reload()
-  expect lines_of(tab, "#board .stroke")[0].map(dot => (dot.x, dot.y)) == answer[..2]
+  expect pairs_of(tab, "#board .stroke") == answer[..2]
 
   tab.visit("/?show=quarry")
   expect tab.attribute(css("{tile("tricky-7")} .scrawl path:first-child"), "d") == revealed
@@ -132,14 +114,15 @@ test "a kept stroke that can't be drawn doesn't count as begun" {
 
 test "a saved answer counts only if it solves its own puzzle, and doesn't spoil the others" {
   tab = open_blank_tab()
-  first = answer_to(:gentle, 1)
-  store_answers(tab, [
+  first = answer_to(quarry_level(:gentle, 1))
+  stored = stored_form([
     ("gentle-1", first[..first.size - 1]),
-    ("gentle-2", answer_to(:gentle, 2)),
-    ("gentle-3", answer_to(:gentle, 2)),
-    ("fiendish-9", answer_to(:fiendish, 9)),
+    ("gentle-2", answer_to(quarry_level(:gentle, 2))),
+    ("gentle-3", answer_to(quarry_level(:gentle, 2))),
+    ("fiendish-9", answer_to(quarry_level(:fiendish, 9))),
   ])
 
+  tab.store(:local, "quarry", stored)
   tab.visit("/?show=quarry")
   expect tallies(tab) == ["1 of 50", "0 of 50", "1 of 50"]
   expect tab.texts(css(".tile:has(.scrawl) b")) == ["2", "9"]
@@ -151,7 +134,7 @@ test "two tabs that solve different puzzles keep both answers" {
   set_time_limit(2m)
   first = open_tab("/?quarry=gentle-1")
   second = open_tab("/?quarry=tricky-2")
-  (one, two) = (answer_to(:gentle, 1), answer_to(:tricky, 2))
+  (one, two) = (answer_to(quarry_level(:gentle, 1)), answer_to(quarry_level(:tricky, 2)))
   draw(first, one[..one.size - 1])
   draw(second, two)
   draw(first, one[one.size - 2..])
@@ -162,9 +145,8 @@ test "two tabs that solve different puzzles keep both answers" {
 test "nor is an answer lost by a tab that hadn't heard of it" {
   set_time_limit(2m)
   tab = open_tab("/?quarry=gentle-1")
-  other = json.encode(answer_to(:gentle, 2))
-  tab.store(:local, "quarry", `{"by_plate":{"gentle-2":` + other + `}}`, is_heard: false)
-  draw(tab, answer_to(:gentle, 1))
+  tab.store(:local, "quarry", stored_form(answers_to([quarry_level(:gentle, 2)])), is_heard: false)
+  draw(tab, answer_to(quarry_level(:gentle, 1)))
   tab.visit("/?show=quarry")
   expect tallies(tab)[0] == "2 of 50"
 }
@@ -173,7 +155,7 @@ test "if there's no room to save an answer, the page says so, and it isn't count
   set_time_limit(2m)
   tab = open_tab("/?show=quarry")
   tab.click(carry_on("Gentle"))
-  answer = answer_to(:gentle, 1)
+  answer = answer_to(quarry_level(:gentle, 1))
   draw(tab, answer[..answer.size - 1])
   tab.set_storage_full(true)
   draw(tab, answer[answer.size - 2..])
@@ -185,7 +167,8 @@ test "if there's no room to save an answer, the page says so, and it isn't count
 test "a puzzle of your own with the same initials has its own stroke and answer" {
   set_time_limit(3m)
   tab = open_blank_tab()
-  solve(tab, :gentle, 1)
+  tab.visit("/?quarry=gentle-1")
+  solve(tab, quarry_level(:gentle, 1))
   solved = stroke_path(tab)
   expect tab.texts(css("h1")) == ["F. R."]
   tab.visit("/?initials=FR")
@@ -198,9 +181,8 @@ test "a puzzle of your own with the same initials has its own stroke and answer"
   expect Grade.gentle.levels()[1].title == "P. R."
   tab.visit("/?initials=PR")
   expect becomes_true(20s, () => tab.is_visible("Hint"))
-  while tab.is_enabled("Hint") { tab.click("Hint") }
-
-  draw(tab, lines_of(tab, ".lead")[0].map(dot => (dot.x, dot.y)))
+  take_all_hints(tab)
+  draw(tab, pairs_of(tab, ".lead"))
   expect tab.is_visible("Lift the slabs")
   tab.visit("/?show=quarry")
   expect tab.texts(css(tile("gentle-2"))) == ["2"] and tallies(tab)[0] == "1 of 50"
@@ -209,7 +191,10 @@ test "a puzzle of your own with the same initials has its own stroke and answer"
 test "Next puzzle goes round from 50 to the first that's unsolved" {
   set_time_limit(3m)
   tab = open_blank_tab()
-  for number in [1, 2, 49, 50] { solve(tab, :gentle, number) }
+  for number in [1, 2, 49, 50] {
+    tab.visit("/?quarry=gentle-{number}")
+    solve(tab, quarry_level(:gentle, number))
+  }
 
   expect not tab.is_visible("Next puzzle")
   tab.click("Lift the slabs")
@@ -222,8 +207,9 @@ test "Next puzzle goes round from 50 to the first that's unsolved" {
 test "Next puzzle goes forward past a solved one, before it goes back for an earlier one" {
   set_time_limit(2m)
   tab = open_blank_tab()
-  store_answers(tab, [("tricky-8", answer_to(:tricky, 8))])
-  solve(tab, :tricky, 7)
+  tab.store(:local, "quarry", stored_form(answers_to([quarry_level(:tricky, 8)])))
+  tab.visit("/?quarry=tricky-7")
+  solve(tab, quarry_level(:tricky, 7))
   tab.click("Lift the slabs")
   tab.click("Next puzzle")
   expect tab.address() == "/?quarry=tricky-9"
@@ -232,8 +218,9 @@ test "Next puzzle goes forward past a solved one, before it goes back for an ear
 test "with a whole grade solved, Next puzzle opens the quarry, and the grade has no Carry on" {
   set_time_limit(2m)
   tab = open_blank_tab()
-  store_answers(tab, List.filled_by(49, i => ("gentle-{i + 1}", answer_to(:gentle, i + 1))))
-  solve(tab, :gentle, 50)
+  tab.store(:local, "quarry", stored_form(answers_to(Grade.gentle.levels()[..49])))
+  tab.visit("/?quarry=gentle-50")
+  solve(tab, quarry_level(:gentle, 50))
   tab.click("Lift the slabs")
   tab.click("Next puzzle")
   expect tab.address() == "/?show=quarry" and tallies(tab) == ["50 of 50", "0 of 50", "0 of 50"]

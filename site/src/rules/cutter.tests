@@ -1,8 +1,7 @@
 // A shared link holds only its initials, so these tests pin the puzzles that they open. If a pin
 // fails, links that people have already sent would open something else: mend the code, not the pin.
-import codec
-import sha256 { sha256 }
 import ./monogram { initials_of, spell }
+import ./pins { describe_slabs, describe_steps, pin_of }
 import ./plain_search { fewest_dots }
 import ./stroke { Stroke }
 
@@ -22,24 +21,12 @@ fn fair_cut(letters: [Letter]) -> Cut {
 // Where the letters stand, the ink, and each slab's spans and shift.
 fn describe(made: Cut) -> List<Text> {
   places = made.monogram.initials.map(each => "{each.letter.name} at {each.at.x} {each.at.y}")
-  var lines: List<Text> = ["{places.join(", ")}, {made.puzzle.ink} drops"]
-  for slab in made.puzzle.slabs {
-    spans = [slab.x, slab.y, slab.sum, slab.difference].map(span => "{span.low}..{span.high}")
-    lines.push("{spans.join(" ")} by {slab.shift.right} {slab.shift.down}")
-  }
-
-  lines
+  ["{places.join(", ")}, {made.puzzle.ink} drops"] + describe_slabs(made.puzzle)
 }
 
 // Stands for all of that, and for every segment of each figure.
 fn fingerprint(cuts: [Cut]) -> Text {
-  var lines = List<Text>()
-  for made in cuts {
-    steps = made.puzzle.figure.keys().map(s => "{s.from.x} {s.from.y} {s.to.x} {s.to.y}")
-    lines.append(describe(made) + steps.sorted())
-  }
-
-  codec.hex(sha256(lines.join("\n"))[..4])
+  pin_of(cuts.flat_map(made => describe(made) + describe_steps(made.puzzle)))
 }
 
 // Each is for the 26 pairs that begin with one letter.

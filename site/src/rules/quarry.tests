@@ -1,7 +1,6 @@
-import codec
-import sha256 { sha256 }
 import ../pictures/marks { expect_good_marks }
 import ./attempt { Attempt }
+import ./pins { describe_slabs, describe_steps, pin_of }
 import ./plain_survey { plain_survey }
 import ./plates
 import ./solver { shortest_answer }
@@ -68,18 +67,13 @@ test "each one's marks lie on their own slabs, and hide nothing" {
 }
 
 fn describe(level: Level) -> Text {
-  steps = level.puzzle().figure.keys().map(s => "{s.from.x} {s.from.y} {s.to.x} {s.to.y}")
-  slabs = level.slabs.map(slab => {
-    spans = [slab.x, slab.y, slab.sum, slab.difference].map(span => "{span.low}..{span.high}")
-    "{spans.join(" ")} by {slab.shift.right} {slab.shift.down}"
-  })
-
-  "{level.id}: {level.title}; {level.ink}; {slabs.join(", ")}; {steps.sorted().join(", ")}"
+  (slabs, steps) = (describe_slabs(level.puzzle()), describe_steps(level.puzzle()))
+  "{level.id}: {level.title}; {level.ink}; {slabs.join(", ")}; {steps.join(", ")}"
 }
 
 // If this fails, links that people have sent would open something else: mend the code, not the pin.
 test "each id stands for the figure, slabs and ink that it always has" {
-  pins = Grade.all.map(grade => codec.hex(sha256(grade.levels().map(describe).join("\n"))[..4]))
+  pins = Grade.all.map(grade => pin_of(grade.levels().map(describe)))
   expect pins.join(" ") == "de1c5f7e 54ae54d5 e99d155e"
 }
 
