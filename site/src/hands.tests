@@ -1,6 +1,8 @@
 // What a player does on the page, and what they can read from it, in dots.
 import test_tabs { BrowserTab, becomes_true, css, open_blank_tab, wait }
 
+pub const unsaved_notice = "Your changes couldn't be saved on this device."
+
 pub fn point(tab: BrowserTab, x: Int, y: Int) {
   tab.point_at(css("#board"), F64(x * 40), F64(y * 40))
 }
@@ -57,3 +59,10 @@ pub fn stroke_path(tab: BrowserTab) -> Text? { tab.attribute(css("#board .stroke
 pub fn status(tab: BrowserTab) -> Text { tab.texts(css(".remark")).join("") }
 
 pub fn gauges(tab: BrowserTab) -> List<Text> { tab.texts(css(".gauge .reading")) }
+
+// How many of each grade the quarry says are solved.
+pub fn tallies(tab: BrowserTab) -> List<Text> { tab.texts(css(".count")) }
+
+pub fn tile(id: Str) -> Text { ".tile[href$='quarry={id}']" }
+
+pub fn carry_on(grade: Str) -> Text { css("section[aria-label='{grade}'] a", text: "Carry on") }

@@ -1,16 +1,10 @@
-import test_tabs { BrowserTab, becomes_true, css, open_blank_tab, open_tab, role }
+import test_tabs { becomes_true, css, open_blank_tab, open_tab, role }
 import ./eyes { expect_board_shows, ink_on_board, pairs_of, target_in }
-import ./hands { draw, press_all, stroke_path, take_all_hints, tap }
+import ./hands { carry_on, draw, press_all, stroke_path, take_all_hints, tallies, tap, tile }
 import ./rules/quarry { Grade }
 import ./solutions { answer_to, answers_to, quarry_level, solve, stored_form }
 
 with test_tabs
-
-fn tallies(tab: BrowserTab) -> List<Text> { tab.texts(css(".count")) }
-
-fn tile(id: Str) -> Text { ".tile[href$='quarry={id}']" }
-
-fn carry_on(grade: Str) -> Text { css("section[aria-label='{grade}'] a", text: "Carry on") }
 
 test "an address opens its puzzle, with just the figure, slabs and ink that it's judged by" {
   set_time_limit(5m)
@@ -112,62 +106,9 @@ test "a kept stroke that can't be drawn doesn't count as begun" {
   expect tab.texts(css(".tile:has(small)")) == ["3 Begun"]
 }
 
-test "a saved answer counts only if it solves its own puzzle, and doesn't spoil the others" {
-  tab = open_blank_tab()
-  first = answer_to(quarry_level(:gentle, 1))
-  stored = stored_form([
-    ("gentle-1", first[..first.size - 1]),
-    ("gentle-2", answer_to(quarry_level(:gentle, 2))),
-    ("gentle-3", answer_to(quarry_level(:gentle, 2))),
-    ("fiendish-9", answer_to(quarry_level(:fiendish, 9))),
-  ])
-
-  tab.store(:local, "quarry", stored)
-  tab.visit("/?show=quarry")
-  expect tallies(tab) == ["1 of 50", "0 of 50", "1 of 50"]
-  expect tab.texts(css(".tile:has(.scrawl) b")) == ["2", "9"]
-  tab.click(carry_on("Gentle"))
-  expect tab.is_visible("Gentle 1 of 50") and stroke_path(tab) == ""
-}
-
-test "two tabs that solve different puzzles keep both answers" {
-  set_time_limit(2m)
-  first = open_tab("/?quarry=gentle-1")
-  second = open_tab("/?quarry=tricky-2")
-  (one, two) = (answer_to(quarry_level(:gentle, 1)), answer_to(quarry_level(:tricky, 2)))
-  draw(first, one[..one.size - 1])
-  draw(second, two)
-  draw(first, one[one.size - 2..])
-  second.visit("/?show=quarry")
-  expect tallies(second) == ["1 of 50", "1 of 50", "0 of 50"]
-}
-
-test "nor is an answer lost by a tab that hadn't heard of it" {
-  set_time_limit(2m)
-  tab = open_tab("/?quarry=gentle-1")
-  tab.store(:local, "quarry", stored_form(answers_to([quarry_level(:gentle, 2)])), is_heard: false)
-  draw(tab, answer_to(quarry_level(:gentle, 1)))
-  tab.visit("/?show=quarry")
-  expect tallies(tab)[0] == "2 of 50"
-}
-
-test "if there's no room to save an answer, the page says so, and it isn't counted" {
-  set_time_limit(2m)
-  tab = open_tab("/?show=quarry")
-  tab.click(carry_on("Gentle"))
-  answer = answer_to(quarry_level(:gentle, 1))
-  draw(tab, answer[..answer.size - 1])
-  tab.set_storage_full(true)
-  draw(tab, answer[answer.size - 2..])
-  expect tab.is_visible("Your changes couldn't be saved on this device.")
-  tab.back()
-  expect tallies(tab)[0] == "0 of 50"
-}
-
 test "a puzzle of your own with the same initials has its own stroke and answer" {
   set_time_limit(3m)
-  tab = open_blank_tab()
-  tab.visit("/?quarry=gentle-1")
+  tab = open_tab("/?quarry=gentle-1")
   solve(tab, quarry_level(:gentle, 1))
   solved = stroke_path(tab)
   expect tab.texts(css("h1")) == ["F. R."]

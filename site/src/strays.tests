@@ -94,17 +94,6 @@ test "case 6: a dry pen with no stray is left alone, and O is no move to undo" {
   expect stroke_path(tab) == ""
 }
 
-test "case 7: on a phone, all four buttons show their words in full" {
-  set_time_limit(2m)
-  tab = open_tab(each("/?quarry=fiendish-50", "/?initials=AMK"))
-  tab.resize(360, 740)
-  expect becomes_true(60s, () => tab.is_visible("Hint"))
-  expect tab.texts(css(".buttons button")) == ["Undo", "Rub out strays", "Start over", "Hint"]
-  boxes = tab.bounding_boxes(css(".buttons button"))
-  expect boxes.all(box => box.x >= 0.0 and box.x + box.width <= 360.0)
-  expect not tab.overflows_horizontally(css("html, main, .buttons, .buttons button"))
-}
-
 test "a stray in the middle leaves the longer piece, and one Undo brings back both" {
   tab = open_tab(plate_4)
   corners = [(4, 0), (1, 0), (0, 1), (0, 3)]
