@@ -14,7 +14,7 @@ test "the first plate shows a B under one slab" {
   expect tab.texts(css(".slabs li span")) == ["3 down"]
 }
 
-test "each dot under the slab has an arrow that points the way of its twin" {
+test "each dot under the first plate's slab has an arrow that points the way of its twin" {
   tab = open_tab("/")
   expect tab.count(css(".grain")) == 26
   expect tab.count(css(".grain[transform$='rotate(90)']")) == 26

@@ -2,7 +2,7 @@ import test_tabs { becomes_true, css, open_tab }
 
 with test_tabs
 
-test "on a phone, all four buttons show their words in full" {
+test "on a phone, all four of the desk's buttons show their words in full" {
   set_time_limit(2m)
   tab = open_tab(each("/?quarry=fiendish-50", "/?initials=AMK"))
   tab.resize(360, 740)

@@ -37,7 +37,7 @@ test "a friend who opens the link gets the same slabs" {
 }
 
 // rules/cutter.tests pins these puzzles as native code cuts them. The page cuts them in JavaScript.
-test "a link opens its pinned puzzle, however its initials are written" {
+test "a cut puzzle's link opens the pinned puzzle, however its initials are written" {
   set_time_limit(2m)
   (written, initials) =
     each(("AL", "AL"), ("ada%20lovelace", "AL"), ("j.r.r.", "JRR"), ("XXX", "XXX"))
@@ -48,7 +48,7 @@ test "a link opens its pinned puzzle, however its initials are written" {
   expect_board_shows(tab, cut.puzzle)
 }
 
-test "the form says what's wrong with one letter, until it's changed" {
+test "the form for initials says what's wrong with one letter, until it's changed" {
   tab = open_tab("/?show=initials")
   tab.type("Name or initials", "A")
   tab.click("Cut the slabs")

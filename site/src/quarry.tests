@@ -6,7 +6,7 @@ import ./solutions { answer_to, answers_to, quarry_level, solve, stored_form }
 
 with test_tabs
 
-test "an address opens its puzzle, with just the figure, slabs and ink that it's judged by" {
+test "a quarry address opens its puzzle, with just the figure, slabs and ink that it's judged by" {
   set_time_limit(5m)
   tab = open_blank_tab()
   (grade, title) = each((Grade.gentle, "Gentle"), (:tricky, "Tricky"), (:fiendish, "Fiendish"))
@@ -17,7 +17,7 @@ test "an address opens its puzzle, with just the figure, slabs and ink that it's
   }
 }
 
-test "it plays like a plate, with hints, Undo and the reveal" {
+test "a quarry puzzle plays like a plate, with hints, Undo and the reveal" {
   set_time_limit(2m)
   tab = open_tab("/?quarry=fiendish-50")
   press_all(tab, "space right")
@@ -31,17 +31,17 @@ test "it plays like a plate, with hints, Undo and the reveal" {
   expect tab.stored_keys(:local).sorted() == ["quarry", "stroke/fiendish-50"]
 }
 
-test "its link can be copied" {
+test "a quarry puzzle's link can be copied" {
   tab = open_tab("/?quarry=tricky-7")
   tab.click("Copy a link to this puzzle")
   expect (tab.copied() else "").ends_with("/?quarry=tricky-7")
 }
 
-test "an older link isn't taken over by a quarry puzzle that it also names" {
+test "an address that names both a plate and a quarry puzzle opens the plate" {
   expect open_tab("/?plate=strays&quarry=tricky-7").texts(css("h1")) == ["Mind the strays"]
 }
 
-test "a first visit shows three grades of 50 tiles, and Carry on opens a grade's first" {
+test "the quarry starts with three grades of 50 tiles, and Carry on opens a grade's first" {
   set_time_limit(2m)
   tab = open_tab("/?show=quarry")
   expect tab.texts(css("h2")) == ["Gentle 0 of 50", "Tricky 0 of 50", "Fiendish 0 of 50"]
@@ -61,7 +61,7 @@ test "a first visit shows three grades of 50 tiles, and Carry on opens a grade's
   expect tab.is_visible("Tricky 43 of 50")
 }
 
-test "any other address says that there's no such puzzle, and shows the quarry" {
+test "an address with no quarry puzzle says that there's no such puzzle, and shows the quarry" {
   set_time_limit(2m)
   id = each("gentle-0", "gentle-51", "gentle-07", "easy-1", "Gentle-1", "gentle-%2B1", "strays", "")
   tab = open_tab("/?quarry={id}")
@@ -106,7 +106,7 @@ test "a kept stroke that can't be drawn doesn't count as begun" {
   expect tab.texts(css(".tile:has(small)")) == ["3 Begun"]
 }
 
-test "a puzzle of your own with the same initials has its own stroke and answer" {
+test "a quarry puzzle shares no stroke or answer with a cut one that has the same initials" {
   set_time_limit(3m)
   tab = open_tab("/?quarry=gentle-1")
   solve(tab, quarry_level(:gentle, 1))

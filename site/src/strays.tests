@@ -22,7 +22,7 @@ fn shows_line(tab: BrowserTab, corners: [(Int, Int)]) -> Bool {
 
 fn strays(tab: BrowserTab) -> Int { tab.count(css(".stray")) }
 
-test "case 1: strays at the pen's end go, and one Undo brings them back" {
+test "Rub out strays takes those at the pen's end, and one Undo brings them back" {
   tab = open_tab(plate_4)
   draw(tab, [(0, 0), (0, 3), (2, 3)])
   expect strays(tab) == 2 and gauges(tab)[0] == "2 of 7 drops"
@@ -35,7 +35,7 @@ test "case 1: strays at the pen's end go, and one Undo brings them back" {
   expect shows_line(tab, [(0, 0), (0, 3), (2, 3)]) and strays(tab) == 2
 }
 
-test "case 2: O rubs out strays at the start, and the ink that comes back solves the plate" {
+test "O rubs out strays at the start, and the ink that comes back solves the plate" {
   tab = open_tab(plate_4)
   draw(tab, [(2, 3), (0, 3), (0, 0), (2, 0)])
   expect strays(tab) == 2 and gauges(tab)[0] == "0 of 7 drops"
@@ -49,7 +49,7 @@ test "case 2: O rubs out strays at the start, and the ink that comes back solves
   expect gauges(tab) == ["0 of 7 drops", "13 of 13 steps"]
 }
 
-test "case 3: strays go from both ends at once" {
+test "strays are rubbed out from both ends at once" {
   tab = open_tab(plate_4)
   draw(tab, [(1, 3), (0, 3), (0, 0), (1, 1)])
   expect strays(tab) == 3
@@ -57,7 +57,7 @@ test "case 3: strays go from both ends at once" {
   expect shows_line(tab, [(0, 3), (0, 0)]) and gauges(tab)[0] == "4 of 7 drops"
 }
 
-test "case 4: if every twin is a stray, the page is left blank" {
+test "if every twin is a stray, rubbing them out leaves the page blank" {
   tab = open_tab(plate_4)
   draw(tab, [(0, 3), (3, 3)])
   expect strays(tab) == 3 and gauges(tab)[1] == "3 of 13 steps"
@@ -68,7 +68,7 @@ test "case 4: if every twin is a stray, the page is left blank" {
   expect shows_line(tab, [(4, 0)])
 }
 
-test "case 5: in the quarry, a hint stays, and what's left is saved" {
+test "rubbing out strays in the quarry keeps the hint, and saves what's left" {
   tab = open_tab("/?quarry=tricky-7")
   tab.click("Hint")
   draw(tab, [(0, 0), (2, 0), (2, -2)])
@@ -82,7 +82,7 @@ test "case 5: in the quarry, a hint stays, and what's left is saved" {
   expect tab.texts(css(".tile:has(small)")) == ["7 Begun"]
 }
 
-test "case 6: a dry pen with no stray is left alone, and O is no move to undo" {
+test "with a dry pen and no stray, O changes nothing, and is no move to undo" {
   tab = open_tab("/")
   corners = [(0, 6), (0, 0), (3, 0), (4, 1), (4, 2), (3, 3)]
   draw(tab, corners)
@@ -94,7 +94,7 @@ test "case 6: a dry pen with no stray is left alone, and O is no move to undo" {
   expect stroke_path(tab) == ""
 }
 
-test "a stray in the middle leaves the longer piece, and one Undo brings back both" {
+test "rubbing out a stray in the middle leaves the longer piece, and one Undo brings back both" {
   tab = open_tab(plate_4)
   corners = [(4, 0), (1, 0), (0, 1), (0, 3)]
   tap(tab, 4, 0)
@@ -107,7 +107,7 @@ test "a stray in the middle leaves the longer piece, and one Undo brings back bo
   expect shows_line(tab, corners)
 }
 
-test "a loop of strays in the middle costs no good step" {
+test "rubbing out a loop of strays in the middle costs no good step" {
   tab = open_tab(plate_4)
   press_all(tab, "space down right down q down")
   expect shows_line(tab, [(0, 0), (0, 1), (1, 1), (1, 2), (0, 1), (0, 2)])
@@ -141,7 +141,7 @@ test "with no stray, O leaves a drag, a remark and the focus as they are" {
   expect tab.is_focused("Hint")
 }
 
-test "a saved answer stays, even if the page is left blank" {
+test "a saved answer stays, even if rubbing out strays leaves the page blank" {
   tab = open_tab("/")
   solve_first_plate(tab)
   answers = tab.stored(:local, "answers")
@@ -152,14 +152,14 @@ test "a saved answer stays, even if the page is left blank" {
   expect tab.stored(:local, "answers") == answers
 }
 
-test "the help lists its key" {
+test "the help lists O as the key that rubs out strays" {
   tab = open_tab("/")
   tab.click("How to play")
   expect tab.texts(css(".keys > div")).has("Rub out strays O")
 }
 
 // No cut puzzle has more ways through it than BHR, and this was its worst stroke in a long search.
-test "the most tangled stroke that's known is rubbed out too" {
+test "strays are rubbed out of the most tangled stroke that's known" {
   set_time_limit(5m)
   tab = open_blank_tab()
   dots = line_through([

@@ -47,7 +47,7 @@ test "every pair of initials gets a puzzle that can be solved, and the one that 
   expect found.join(" ") == pair_fingerprints.words().list().join(" ")
 }
 
-test "so do some sets of three" {
+test "20 drawn sets of three initials get puzzles that can be solved, and that never change" {
   set_time_limit(2m)
   var rng = random.new(1669), cuts = List<Cut>()
   for _ in 0..20 { cuts.push(fair_cut(rng.sample(Letter.all, 3))) }
@@ -55,14 +55,14 @@ test "so do some sets of three" {
   expect fingerprint(cuts) == "3df7b9c0"
 }
 
-test "and so do sets of three that repeat a letter" {
+test "three initials that repeat a letter get a puzzle that can be solved, and that never changes" {
   set_time_limit(2m)
   names = ["AAA", "III", "JJS", "JRR", "MOM", "XXX"]
   cuts = names.map(name => fair_cut(initials_of(name) else panic("those aren't initials")))
   expect fingerprint(cuts) == "1d3f8a0c"
 }
 
-test "the link for AL opens just this puzzle" {
+test "the link for AL opens the letters, ink and slabs that it always has" {
   expect describe(fair_cut([:a, :l])) == [
     "a at 0 0, l at 4 2, 13 drops",
     "3..8 1..5 6..12 0..7 by -4 2",

@@ -1,4 +1,4 @@
-// A slow model of the survey, from the ticket's definitions. It shares none of the survey's code,
+// A slow model of the survey, from README.md's definitions. It shares none of the survey's code,
 // and asks the proved rules what can be drawn, what strays and what solves.
 import ./grid { Segment }
 import ./puzzle { Puzzle }

@@ -7,7 +7,7 @@ test "three sides and a twin make the square" {
   expect sight.is_solved()
 }
 
-test "the other three sides leave one missing" {
+test "three sides of the square that have no twin leave the fourth missing" {
   sight = square().look_at(along([(0, 0), (2, 0), (2, 2), (0, 2)]))
   expect sight.missing == Set.of(along([(0, 0), (0, 2)]))
   expect not sight.is_solved()

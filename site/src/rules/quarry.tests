@@ -9,7 +9,7 @@ import ./survey { Survey, survey }
 
 fn all_levels() -> List<Level> { Grade.all.flat_map(grade => grade.levels()) }
 
-// The ticket's table.
+// The table of grades in README.md.
 fn meets_terms(grade: Grade, level: Level, found: Survey) -> Bool {
   (letters, slabs) = (level.monogram.initials.size, level.slabs.size)
   match grade {
@@ -38,18 +38,18 @@ test "each grade has 50 puzzles that meet its terms, and their false trails neve
   expect trails == trails.sorted()
 }
 
-test "no two have the same initials" {
+test "no two quarry puzzles have the same initials" {
   expect Set.of(all_levels().map(level => level.monogram.spelling())).size == 150
 }
 
 // A puzzle of your own has its initials, in capitals, for an id.
-test "none shares its id, and so its saved stroke, with any other puzzle" {
+test "no quarry puzzle shares its id, and so its saved stroke, with any other puzzle" {
   ids = all_levels().map(level => level.id)
   expect Set.of(ids + plates.all.map(plate => plate.id)).size == 150 + 18
   expect ids.all(id => id != id.upper_ascii())
 }
 
-test "dragging along each one's hints solves it" {
+test "dragging along each quarry puzzle's hints solves it" {
   set_time_limit(2m)
   for level in all_levels() {
     dots = shortest_answer(level.puzzle()) else panic("{level.id} has no answer")
@@ -61,7 +61,7 @@ test "dragging along each one's hints solves it" {
   }
 }
 
-test "each one's marks lie on their own slabs, and hide nothing" {
+test "each quarry puzzle's marks lie on their own slabs, and hide nothing" {
   set_time_limit(2m)
   for level in all_levels() { expect_good_marks(level.puzzle()) }
 }
@@ -72,7 +72,7 @@ fn describe(level: Level) -> Text {
 }
 
 // If this fails, links that people have sent would open something else: mend the code, not the pin.
-test "each id stands for the figure, slabs and ink that it always has" {
+test "each quarry id stands for the figure, slabs and ink that it always has" {
   pins = Grade.all.map(grade => pin_of(grade.levels().map(describe)))
   expect pins.join(" ") == "de1c5f7e 54ae54d5 e99d155e"
 }

@@ -18,7 +18,12 @@ fn expect_answer(puzzle: Puzzle, size: Int?) {
 type Place = Int where 0 <= it <= 2
 type Offset = Int where -2 <= it <= 2
 
-test "it agrees with trying every stroke" (x: Place, y: Place, right: Offset, down: Offset) {
+test "the solver agrees with trying every stroke" (
+  x: Place,
+  y: Place,
+  right: Offset,
+  down: Offset,
+) {
   ladder = along([(0, 1), (0, 0), (2, 0), (2, 2), (0, 2), (0, 1), (2, 1)])
   slab = Slab.over([Dot(0, 0), Dot(x, 0), Dot(x, y), Dot(0, y)], Shift(right, down))
   puzzle = Puzzle.of(Set.of(ladder), [slab], 9) else panic("one slab can't overlap")
@@ -47,7 +52,7 @@ fn random_puzzle(edit rng: Rng) -> Puzzle {
   Puzzle.of(Set.of(figure), slabs, scribble.size + 1) else panic("the slabs overlap")
 }
 
-test "it agrees on other figures, under several slabs, with each amount of ink" (seed: Int) {
+test "the solver agrees with the plain search on drawn figures, with any ink" (seed: Int) {
   set_time_limit(3m)
   var rng = random.new(seed)
   puzzle = random_puzzle(edit rng)
@@ -59,7 +64,7 @@ test "it agrees on other figures, under several slabs, with each amount of ink" 
   }
 }
 
-test "those figures include hopeless ones, and ones whose answers use several slabs" {
+test "the solver's drawn figures include hopeless ones, and ones whose answers use several slabs" {
   var rng = random.new(1669), hopeless = 0, with_several = 0
   for _ in 0..500 {
     puzzle = random_puzzle(edit rng)

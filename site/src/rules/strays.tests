@@ -21,7 +21,7 @@ test "steps that are to blame go from either end, and the pen keeps its end" {
   expect rubbed([(1, 1), (0, 0), (0, 2), (-1, 2)]) == line_through([(0, 0), (0, 2)])
 }
 
-test "the pen keeps its end, even if a stray led it back to the start" {
+test "the pen keeps its end when strays go, even if one led it back to the start" {
   expect rubbed([(0, 0), (2, 0), (1, 1), (0, 0)]) == line_through([(0, 0), (2, 0)])
 }
 
@@ -43,12 +43,12 @@ test "a closed loop of good steps keeps its start and its direction" {
     == line_through([(1, 0), (2, 0), (2, 2), (0, 2), (0, 0), (1, 0)])
 }
 
-test "pieces that meet are joined, whichever way they were drawn" {
+test "good pieces that meet are joined, whichever way they were drawn" {
   expect rubbed([(0, 0), (2, 0), (3, 1), (2, 2), (2, 0)]) == line_through([(0, 0), (2, 0), (2, 2)])
   expect rubbed([(0, 0), (2, 0), (0, 2), (0, 0)]) == line_through([(0, 2), (0, 0), (2, 0)])
 }
 
-test "of pieces that lie apart, the longest stays, or else the latest" {
+test "of good pieces that lie apart, the longest stays, or else the latest" {
   expect rubbed([(0, 0), (2, 0), (0, 2), (1, 2)]) == line_through([(0, 0), (2, 0)])
   expect rubbed([(1, 0), (2, 0), (0, 2), (2, 2)]) == line_through([(0, 2), (2, 2)])
   expect rubbed([(0, 0), (2, 0), (0, 2), (2, 2)]) == line_through([(0, 2), (2, 2)])
@@ -90,7 +90,7 @@ fn longest_lines(steps: [Segment]) -> List<List<Dot>> {
   }
 }
 
-test "what's left is a longest line of good steps, with the pen as late as it can be" (seed: Int) {
+test "rubbing out leaves a longest line of good steps, with the pen as late as can be" (seed: Int) {
   set_time_limit(2m)
   var rng = random.new(seed)
   for plate in plates.all {

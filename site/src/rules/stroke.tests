@@ -1,6 +1,6 @@
 import ./samples { drawn, square }
 
-test "each refusal gives its reason" {
+test "a step that's refused is given its reason" {
   var stroke = drawn([(1, 0), (3, 0)], ink: 2)
   expect stroke.add(Dot(4, 0)) == :off_the_page
   expect stroke.add(Dot(3, 2)) == :too_far

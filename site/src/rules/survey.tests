@@ -2,7 +2,7 @@ import ./plain_survey { plain_survey }
 import ./plates
 import ./samples { square }
 
-test "five plates have the scrawls, false trails and traps that the ticket gives" {
+test "both surveys find the known numbers of scrawls, false trails and traps on five plates" {
   set_time_limit(2m)
   (number, scrawls, false_trails, traps) =
     each((4, 1, 0, 4), (9, 1, 9, 0), (17, 1, 45, 2), (18, 2, 568, 0), (1, 1, 43, 0))
@@ -17,7 +17,7 @@ test "a longer stroke that also solves is another scrawl" {
   expect survey(square(ink: 7)).scrawls == 3 and not survey(square(ink: 7)).needs_last_drop
 }
 
-test "it agrees with the plain survey, from too little ink to too much" {
+test "the survey agrees with the plain survey, from too little ink to too much" {
   puzzle = square(ink: each(0..=9))
   expect survey(puzzle) == plain_survey(puzzle)
 }
