@@ -13,6 +13,12 @@ test "a plate can be solved and lifted from the keyboard alone" {
   expect gauges(tab)[1] == "21 of 21 steps" and tab.count(css(".scrawl")) == 1
 }
 
+test "the keys in README.md's example solve the first plate" {
+  tab = open_tab("/?plate=seeing-double")
+  press_all(tab, "space right right right c down z left left left up up up")
+  expect status(tab) == "The figure is whole: 21 steps from 12 drops of ink."
+}
+
 test "Space picks up a pen that hasn't drawn, and otherwise switches ends" {
   tab = open_tab("/")
   press_all(tab, "space space down space e space q")
